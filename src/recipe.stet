@@ -1,0 +1,101 @@
+// What the printer wants, and how it's read from a recipe file.
+
+import unicode
+import ./steps { Filter, Ticks, max_ticks }
+
+pub type Minimum = Int where 1 <= it <= max_ticks
+
+pub data Region { name: Text, soft: Ticks, hard: Ticks }
+
+pub data Recipe {
+  minimum: Minimum,  // the shortest step that the printer can perform
+  pause: Ticks,      // how long the printer needs to change tools
+  regions: List<Region>,
+}
+
+pub fn Region.wanted(self, filter: Filter) -> Ticks {
+  match filter {
+    :soft => @soft
+    :hard => @hard
+  }
+}
+
+pub table Problem | message: Str {
+  unknown_line    | "a line has to begin with minimum, pause or region"
+  bad_setting     | "expected one number of ticks, as in `minimum 10` or `pause 30`"
+  bad_region      | "expected a name and two exposures, as in `region sky soft 180 hard 40`"
+  bad_ticks       | "ticks have to be a whole number from 0 to 4294967295"
+  zero_minimum    | "the minimum has to be at least 1 tick"
+  repeated        | "an earlier line has already set this"
+  repeated_name   | "an earlier region has the same name"
+  unsafe_name     | "a name can't have control characters"
+  missing_minimum | "there's no line such as `minimum 10`, for the shortest step in ticks"
+  missing_pause   | "there's no line such as `pause 30`, for the ticks that a change of tools takes"
+  missing_region  | "there's no line such as `region sky soft 180 hard 40`"
+}
+
+// A mistake has no line if it's something that the recipe leaves out.
+pub data Mistake { problem: Problem, line: Int? = none }
+
+// What the lines so far have said.
+type Partial {
+  minimum: Minimum? = none,
+  pause: Ticks? = none,
+  regions: List<Region> = [],
+  name_keys: Set<Text> = Set(),
+}
+
+fn parse_ticks(word: Str) -> Ticks {
+  number = word.parse_digits(10) else fail Problem.bad_ticks
+  Ticks.of(number) else fail Problem.bad_ticks
+}
+
+fn parse_setting(words: [Str]) -> Ticks {
+  [word] = words else fail Problem.bad_setting
+  parse_ticks(word)
+}
+
+fn parse_region(words: [Str]) -> Region {
+  if words.size < 5 { fail Problem.bad_region }
+  ["soft", soft, "hard", hard] = words.last_items(4) else fail Problem.bad_region
+  name = words[..words.size - 4].join(" ")
+  if name.chars.any(c => c.is_unsafe_to_print()) { fail Problem.unsafe_name }
+  Region { name, soft: parse_ticks(soft), hard: parse_ticks(hard) }
+}
+
+fn Partial.add_region(edit self, take region: Region) {
+  if not @name_keys.add(unicode.name_key(region.name)) { fail Problem.repeated_name }
+  @regions.push(region)
+}
+
+fn Partial.add_line(edit self, line: Str) {
+  (content, _comment) = line.cut('#')
+  words = unicode.words(content).list()
+  keyword = words.first() else return
+  match keyword {
+    "minimum" => {
+      if @minimum is not none { fail Problem.repeated }
+      @minimum = Minimum.of(parse_setting(words[1..])) else fail Problem.zero_minimum
+    }
+    "pause" => {
+      if @pause is not none { fail Problem.repeated }
+      @pause = parse_setting(words[1..])
+    }
+    "region" => @add_region(parse_region(words[1..]))
+    else => fail Problem.unknown_line
+  }
+}
+
+pub fn parse(text: Str) -> Recipe {
+  var partial = Partial {}
+
+  // Some editors begin a file with a byte-order mark.
+  for index, line in text.trim_prefix("\u{feff}").lines() {
+    partial.add_line(line) catch problem { fail Mistake { problem, line: index + 1 } }
+  }
+
+  minimum = partial.minimum else fail Mistake { problem: :missing_minimum }
+  pause = partial.pause else fail Mistake { problem: :missing_pause }
+  if partial.regions.is_empty() { fail Mistake { problem: :missing_region } }
+  Recipe { minimum, pause, regions: partial.regions }
+}

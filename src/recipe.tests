@@ -1,0 +1,78 @@
+test "a recipe may have comments, blank lines and names of several words" {
+  text = """
+    # Rue Mouffetard
+    region  ciel d'été   soft 180 hard 0  # the top third
+
+    pause 30
+    region soft light soft 007 hard 4294967295
+    minimum 10
+    """
+  expect parse(text) == Recipe {
+    minimum: 10,
+    pause: 30,
+    regions: [
+      Region { name: "ciel d'été", soft: 180, hard: 0 },
+      Region { name: "soft light", soft: 7, hard: max_ticks },
+    ],
+  }
+}
+
+test "a byte-order mark, CR LF and no-break spaces change nothing" {
+  expect parse("\u{feff}minimum\u{a0}10\r\npause\t30\r\nregion a soft 1 hard 2\r\n")
+    == parse("minimum 10\npause 30\nregion a soft 1 hard 2")
+}
+
+test "a recipe that's written out reads back the same" (
+  minimum: Minimum,
+  pause: Ticks,
+  first: (Ticks, Ticks),
+  rest: List<(Ticks, Ticks)>,
+) {
+  var text = "minimum {minimum}\npause {pause}\n", regions = List<Region>()
+  for index, (soft, hard) in [first] + rest {
+    text.add("region part {index} soft {soft} hard {hard}\n")
+    regions.push(Region { name: "part {index}", soft, hard })
+  }
+
+  expect parse(text) == Recipe { minimum, pause, regions }
+}
+
+// Adds a line to a good recipe, and returns what's wrong with it.
+fn problem_with(line: Str) -> Problem? {
+  _ = parse("minimum 10\npause 30\nregion été soft 10 hard 10\n{line}") catch mistake {
+    expect mistake.line == 4
+    return mistake.problem
+  }
+
+  none
+}
+
+test "a mistake is reported with its line" {
+  expect problem_with("region hiver soft 10 hard 10") is none
+  expect problem_with("sky 10 10") == :unknown_line
+  expect problem_with(each("minimum 10", "pause 5")) == :repeated
+  expect problem_with("region ÉTÉ soft 1 hard 1") == :repeated_name
+  expect problem_with("region a\u{1b}[2J soft 1 hard 1") == :unsafe_name
+}
+
+test "a region needs a name and both exposures, in order" {
+  line = each("region", "region soft 1 hard 1", "region a soft 1", "region a hard 1 soft 1")
+  expect problem_with(line) == :bad_region
+}
+
+test "ticks are never rounded, wrapped or clamped" {
+  ticks = each("-1", "+1", "1.5", "1,5", "ten", "4294967296", "99999999999999999999")
+  expect problem_with("region a soft {ticks} hard 1") == :bad_ticks
+  expect problem_with("region a soft 1 hard {ticks}") == :bad_ticks
+}
+
+test "a setting is one number, and the minimum isn't 0" {
+  expect parse(each("minimum", "pause 1 000")) fails Mistake { problem: :bad_setting, line: 1 }
+  expect parse("minimum 0") fails Mistake { problem: :zero_minimum, line: 1 }
+}
+
+test "nothing that's left out is guessed" {
+  expect parse("") fails Mistake { problem: :missing_minimum, line: none }
+  expect parse("minimum 1") fails Mistake { problem: :missing_pause, line: none }
+  expect parse("minimum 1\npause 1") fails Mistake { problem: :missing_region, line: none }
+}
