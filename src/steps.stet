@@ -20,3 +20,19 @@ pub data Exposure { filter: Filter, action: Action, hands: Hands, ticks: Ticks }
 pub type Step = pause(Ticks) | expose(Exposure)
 
 pub data Program { region_count: Size, steps: List<Step> }
+
+pub fn Hands.has(self, region: Int) -> Bool { @left == region or @right == region }
+
+pub fn Exposure.lights(self, region: Int) -> Bool {
+  match @action {
+    :base => not @hands.has(region)
+    :addition => @hands.has(region)
+  }
+}
+
+pub fn Step.ticks(self) -> Ticks {
+  match self {
+    :pause(ticks) => ticks
+    :expose(exposure) => exposure.ticks
+  }
+}

@@ -1,0 +1,80 @@
+// What it means for steps to print a recipe. The spec functions say so in their own words, and call
+// none of the code that they judge.
+
+import ./recipe { Recipe }
+import ./steps { Exposure, Filter, Step }
+
+pub spec fn light_from(exposure: Exposure, region: Int, filter: Filter) -> Int {
+  has_tool = exposure.hands.left == region or exposure.hands.right == region
+  is_lit = if exposure.action == :addition { has_tool } else { not has_tool }
+  if is_lit and exposure.filter == filter { exposure.ticks } else { 0 }
+}
+
+pub spec fn light_in(step: Step, region: Int, filter: Filter) -> Int {
+  if step is :expose(exposure) { light_from(exposure, region, filter) } else { 0 }
+}
+
+pub spec fn light(steps: [Step], region: Int, filter: Filter) -> Int {
+  steps.sum(step => light_in(step, region, filter))
+}
+
+// Each region gets exactly its ticks through each filter.
+pub spec fn is_exact(recipe: Recipe, steps: [Step]) -> Bool {
+  every at, region in recipe.regions {
+    light(steps, at, :soft) == region.soft and light(steps, at, :hard) == region.hard
+  }
+}
+
+// No step is shorter than the minimum.
+pub spec fn is_unhurried(recipe: Recipe, steps: [Step]) -> Bool {
+  every step in steps {
+    match step {
+      :pause(ticks) => ticks >= recipe.minimum
+      :expose(exposure) => exposure.ticks >= recipe.minimum
+    }
+  }
+}
+
+// The lamp only comes on after a pause that's long enough to change tools.
+pub spec fn has_pauses(recipe: Recipe, steps: [Step]) -> Bool {
+  every at, step in steps {
+    if step is :expose(_) {
+      at > 0 and steps[at - 1] is :pause(ticks) and ticks >= recipe.pause
+    }
+  }
+}
+
+pub spec fn prints(recipe: Recipe, steps: [Step]) -> Bool {
+  is_exact(recipe, steps) and is_unhurried(recipe, steps) and has_pauses(recipe, steps)
+}
+
+pub fn total_light(steps: [Step], region: Int, filter: Filter) -> Int {
+  claim result == light(steps, region, filter)
+
+  var total = 0
+  for step in steps {
+    if step is :expose(exposure) and exposure.filter == filter and exposure.lights(region) {
+      total += exposure.ticks
+    }
+  }
+
+  total
+}
+
+// Applies the rules to steps that nothing is proved about, such as those that C returns.
+pub fn check(recipe: Recipe, steps: [Step]) -> Bool {
+  claim result == prints(recipe, steps)
+
+  for at, region in recipe.regions {
+    if total_light(steps, at, :soft) != region.soft { return false }
+    if total_light(steps, at, :hard) != region.hard { return false }
+  }
+
+  for at, step in steps {
+    if step.ticks() < recipe.minimum { return false }
+    is_ready = at > 0 and steps[at - 1] is :pause(ticks) and ticks >= recipe.pause
+    if step is :expose(_) and not is_ready { return false }
+  }
+
+  true
+}

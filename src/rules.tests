@@ -1,0 +1,59 @@
+import ./recipe { Region }
+import ./steps { Action, Hands, Ticks }
+
+const street = Recipe {
+  minimum: 10,
+  pause: 30,
+  regions: [
+    Region { name: "wall", soft: 120, hard: 0 },
+    Region { name: "face", soft: 100, hard: 0 },
+    Region { name: "sky", soft: 120, hard: 60 },
+  ],
+}
+
+fn lit(filter: Filter, action: Action, hands: Hands, ticks: Ticks) -> Step {
+  :expose(Exposure { filter, action, hands, ticks })
+}
+
+fn by_hand() -> List<Step> {
+  [
+    :pause(30),
+    lit(:soft, :base, Hands { left: 1 }, 20),
+    :pause(30),
+    lit(:soft, :base, Hands {}, 100),
+    :pause(30),
+    lit(:hard, :addition, Hands { right: 2 }, 60),
+  ]
+}
+
+test "shading keeps light off a region, and an addition lights only its own" {
+  expect [0, 1, 2].map(region => total_light(by_hand(), region, :soft)) == [120, 100, 120]
+  expect [0, 1, 2].map(region => total_light(by_hand(), region, :hard)) == [0, 0, 60]
+  expect check(street, by_hand())
+}
+
+test "a tick too many or too few, the wrong filter or the wrong tool is caught" {
+  var steps = by_hand()
+  steps[5] = each(
+    lit(:hard, :addition, Hands { right: 2 }, 61),
+    lit(:hard, :addition, Hands { right: 2 }, 59),
+    lit(:soft, :addition, Hands { right: 2 }, 60),
+    lit(:hard, :addition, Hands { left: 0, right: 2 }, 60),
+    lit(:hard, :base, Hands { right: 2 }, 60),
+  )
+  expect not check(street, steps)
+}
+
+test "a step may be as short as the minimum, and no shorter" {
+  expect check(Recipe { ..street, minimum: 20 }, by_hand())
+  expect not check(Recipe { ..street, minimum: 21 }, by_hand())
+  expect not check(street, by_hand() + [:pause(9)])
+}
+
+test "a pause that's short or missing is caught" {
+  expect not check(Recipe { ..street, pause: 31 }, by_hand())
+
+  var steps = by_hand()
+  _ = steps.remove(each(0, 2, 4))
+  expect not check(street, steps)
+}
