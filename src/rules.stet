@@ -2,7 +2,7 @@
 // none of the code that they judge.
 
 import ./recipe { Recipe }
-import ./steps { Exposure, Filter, Step }
+import ./steps { Exposure, Filter, Step, Ticks }
 
 pub spec fn light_from(exposure: Exposure, region: Int, filter: Filter) -> Int {
   has_tool = exposure.hands.left == region or exposure.hands.right == region
@@ -10,7 +10,11 @@ pub spec fn light_from(exposure: Exposure, region: Int, filter: Filter) -> Int {
   if is_lit and exposure.filter == filter { exposure.ticks } else { 0 }
 }
 
-pub spec fn light_in(step: Step, region: Int, filter: Filter) -> Int {
+pub spec fn light_from_all(exposures: [Exposure], region: Int, filter: Filter) -> Int {
+  exposures.sum(exposure => light_from(exposure, region, filter))
+}
+
+spec fn light_in(step: Step, region: Int, filter: Filter) -> Int {
   if step is :expose(exposure) { light_from(exposure, region, filter) } else { 0 }
 }
 
@@ -46,6 +50,12 @@ pub spec fn has_pauses(recipe: Recipe, steps: [Step]) -> Bool {
 
 pub spec fn prints(recipe: Recipe, steps: [Step]) -> Bool {
   is_exact(recipe, steps) and is_unhurried(recipe, steps) and has_pauses(recipe, steps)
+}
+
+// The exposures are all through this filter and long enough, and give each region just these ticks.
+pub spec fn delivers(exposures: [Exposure], ticks: [Ticks], filter: Filter, minimum: Int) -> Bool {
+  (every at, amount in ticks { light_from_all(exposures, at, filter) == amount })
+    and every exposure in exposures { exposure.filter == filter and exposure.ticks >= minimum }
 }
 
 pub fn total_light(steps: [Step], region: Int, filter: Filter) -> Int {

@@ -1,5 +1,5 @@
 import ./recipe { Region }
-import ./steps { Action, Hands, Ticks }
+import ./steps { Action, Hands }
 
 const street = Recipe {
   minimum: 10,
