@@ -1,0 +1,76 @@
+// Turns a recipe into steps.
+
+import ./additions
+import ./recipe { Recipe }
+import ./rules { delivers, has_pauses, is_unhurried, light, light_from_all, prints }
+import ./steps { Exposure, Filter, Step, Ticks }
+import ./timing { is_workable }
+
+// An exposure that's more than nothing, but less than the shortest step.
+pub data TooBrief { region: Text, filter: Filter, ticks: Ticks }
+
+pub data Unprintable { causes: List<TooBrief> }
+
+spec fn is_too_brief(recipe: Recipe) -> Bool {
+  any region in recipe.regions {
+    0 < region.soft < recipe.minimum or 0 < region.hard < recipe.minimum
+  }
+}
+
+fn find_too_brief(recipe: Recipe) -> List<TooBrief> {
+  claim result.is_empty() == not is_too_brief(recipe)
+
+  var causes = List<TooBrief>()
+  for region in recipe.regions {
+    for filter in Filter.all {
+      ticks = region.wanted(filter)
+      if not is_workable(ticks, recipe.minimum) {
+        causes.push(TooBrief { region: region.name, filter, ticks })
+      }
+    }
+  }
+
+  causes
+}
+
+fn pause_ticks(recipe: Recipe) -> Ticks { max(recipe.pause, recipe.minimum) }
+
+// Even the first exposure has a pause, since both hands may be needed after starting the timer.
+fn with_pauses(recipe: Recipe, exposures: [Exposure]) -> List<Step> {
+  claim has_pauses(recipe, result)
+  claim if exposures.all(exposure => exposure.ticks >= recipe.minimum) {
+    is_unhurried(recipe, result)
+  }
+
+  claim every region: Int, filter: Filter {
+    light(result, region, filter) == light_from_all(exposures, region, filter)
+  }
+
+  var steps = List<Step>()
+  for exposure in exposures {
+    steps.push(:pause(pause_ticks(recipe)))
+    steps.push(:expose(exposure))
+  }
+
+  steps
+}
+
+fn plan_filter(recipe: Recipe, filter: Filter) -> List<Exposure> {
+  wanted: List<Ticks> = recipe.regions.map(region => region.wanted(filter))
+  additions.schedule(wanted, filter, recipe.minimum)
+}
+
+pub fn plan(recipe: Recipe) -> List<Step> {
+  claim fails == is_too_brief(recipe)
+  claim if succeeds { prints(recipe, result) }
+
+  causes = find_too_brief(recipe)
+  if not causes.is_empty() { fail Unprintable { causes } }
+  with_pauses(recipe, plan_filter(recipe, :soft) + plan_filter(recipe, :hard))
+}
+
+// No recipe is turned down that some other planner could have arranged.
+pub proof fn refuses_only_the_impossible(recipe: Recipe, steps: [Step]) {
+  require prints(recipe, steps)
+  claim plan(recipe) succeeds
+}

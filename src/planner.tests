@@ -1,0 +1,93 @@
+import ./recipe { Minimum, Region }
+import ./steps { max_ticks }
+
+fn recipe_of(exposures: [(Ticks, Ticks)], minimum: Minimum = 10, pause: Ticks = 30) -> Recipe {
+  var regions = List<Region>()
+  for at, (soft, hard) in exposures { regions.push(Region { name: "r{at}", soft, hard }) }
+  Recipe { minimum, pause, regions }
+}
+
+// Acts out the steps on a sheet of paper, and expects the spec's rules. It calls none of the code.
+fn expect_printed(recipe: Recipe, steps: [Step]) {
+  var paper = List.filled(recipe.regions.size, (0, 0)), time_to_change = -1
+  for step in steps {
+    match step {
+      :pause(ticks) => {
+        expect ticks >= recipe.minimum
+        time_to_change = ticks
+      }
+      :expose(Exposure { filter, action, hands, ticks }) => {
+        expect ticks >= recipe.minimum and time_to_change >= recipe.pause
+        time_to_change = -1
+
+        var is_lit = List.filled(paper.size, action == :base)
+        for tool in [hands.left, hands.right] {
+          if tool is some(region) { is_lit[region] = not is_lit[region] }
+        }
+
+        for at in 0..paper.size {
+          if is_lit[at] and filter == :soft { paper[at].0 += ticks }
+          if is_lit[at] and filter == :hard { paper[at].1 += ticks }
+        }
+      }
+    }
+  }
+
+  expect paper == recipe.regions.map(region => (Int(region.soft), Int(region.hard)))
+}
+
+test "every small recipe is printed exactly, or has an exposure under the minimum" {
+  minimum = each(1, 2, 3, 4)
+  for a in 0..=13 {
+    for b in 0..=13 {
+      for c in 0..=13 {
+        recipe = recipe_of([(a, c), (b, b), (c, 0)], minimum)
+        if [a, b, c].any(ticks => 0 < ticks < minimum) {
+          expect plan(recipe) fails Unprintable { .. }
+        } else {
+          expect_printed(recipe, plan(recipe))
+        }
+      }
+    }
+  }
+}
+
+// Draws an exposure as its distance above the minimum, or as no light, so that none is too brief.
+fn above(minimum: Int, distance: u8?) -> Ticks {
+  if distance is some(ticks) { minimum + ticks } else { 0 }
+}
+
+test "a larger recipe is printed exactly" (drawn: List<(u8?, u8?)>, spare: u8, pause: u8) {
+  minimum = 1 + Int(spare)
+  recipe = recipe_of(
+    drawn.map(((soft, hard)) => (above(minimum, soft), above(minimum, hard))),
+    minimum,
+    pause,
+  )
+  expect_printed(recipe, plan(recipe))
+}
+
+test "the longest exposures are printed exactly" {
+  recipe = recipe_of(
+    [(max_ticks, 0), (max_ticks - 1, max_ticks), (max_ticks - 7, max_ticks - 7)],
+    minimum: each(1, 5, max_ticks / 2, max_ticks - 7),
+    pause: max_ticks,
+  )
+  expect_printed(recipe, plan(recipe))
+}
+
+test "a refusal names every exposure that's too brief" {
+  expect plan(recipe_of([(9, 1), (10, 0), (50, 3)])) fails Unprintable {
+    causes: [
+      TooBrief { region: "r0", filter: :soft, ticks: 9 },
+      TooBrief { region: "r0", filter: :hard, ticks: 1 },
+      TooBrief { region: "r2", filter: :hard, ticks: 3 },
+    ],
+  }
+}
+
+test "a print that needs no light has no steps" { expect plan(recipe_of([(0, 0)])).is_empty() }
+
+test "a pause is lengthened to the minimum" {
+  expect plan(recipe_of([(50, 0)], pause: 3))[0] == :pause(10)
+}
