@@ -1,0 +1,99 @@
+// The sheet that tells the printer what to do at each step, and what light each region gets.
+
+import unicode
+import ./recipe { Recipe }
+import ./rules { total_light }
+import ./steps { Action, Exposure, Step }
+
+// A tool is either the paddle that shades a region, or the card that lets light onto it.
+type Tool { action: Action, region: Size }
+
+// What's in the printer's hands.
+type Held { left: Tool? = none, right: Tool? = none }
+
+fn held_for(exposure: Exposure) -> Held {
+  Held {
+    left: exposure.hands.left.map(region => Tool { action: exposure.action, region }),
+    right: exposure.hands.right.map(region => Tool { action: exposure.action, region }),
+  }
+}
+
+fn use_cue(recipe: Recipe, held: Tool?) -> Text {
+  tool = held else return ""
+  name = recipe.regions[tool.region].name
+  match tool.action {
+    :base => "shade {name}"
+    :addition => "add to {name}"
+  }
+}
+
+fn change_cue(recipe: Recipe, held: Tool?, needed: Tool?) -> Text {
+  tool = needed else return if held is none { "" } else { "put down" }
+  if held == tool { return "keep" }
+  name = recipe.regions[tool.region].name
+  match tool.action {
+    :base => "get paddle for {name}"
+    :addition => "get card for {name}"
+  }
+}
+
+fn exposure_cues(recipe: Recipe, exposure: Exposure) -> List<Text> {
+  held = held_for(exposure)
+  [
+    exposure.action.name,
+    exposure.filter.name,
+    use_cue(recipe, held.left),
+    use_cue(recipe, held.right),
+  ]
+}
+
+// Says how to get from the last exposure to the next.
+fn pause_cues(recipe: Recipe, last: Exposure?, next: Exposure) -> List<Text> {
+  held = last.map(exposure => held_for(exposure)) else Held {}
+  needed = held_for(next)
+  [
+    "pause",
+    if last?.filter == next.filter { "" } else { "put in {next.filter.name}" },
+    change_cue(recipe, held.left, needed.left),
+    change_cue(recipe, held.right, needed.right),
+  ]
+}
+
+fn step_table(recipe: Recipe, steps: [Step]) -> Text {
+  var rows: List<List<Text>> = [["Step", "Ticks", "Action", "Filter", "Left hand", "Right hand"]]
+  var last: Exposure? = none
+  for at, step in steps {
+    var row: List<Text> = ["{at + 1}", "{step.ticks()}"]
+    if step is :expose(exposure) {
+      row += exposure_cues(recipe, exposure)
+      last = exposure
+    } else if steps.get(at + 1) is some(:expose(next)) {
+      row += pause_cues(recipe, last, next)
+    } else {
+      row.push("pause")
+    }
+
+    rows.push(row)
+  }
+
+  unicode.format_table(rows, [:right, :right])
+}
+
+fn totals_table(recipe: Recipe, steps: [Step]) -> Text {
+  var rows: List<List<Text>> = [
+    ["Region", "Soft wanted", "Soft given", "Hard wanted", "Hard given"],
+  ]
+  for at, region in recipe.regions {
+    soft = total_light(steps, at, :soft)
+    hard = total_light(steps, at, :hard)
+    rows.push([region.name, "{region.soft}", "{soft}", "{region.hard}", "{hard}"])
+  }
+
+  unicode.format_table(rows, [:left, :right, :right, :right, :right])
+}
+
+pub fn render(recipe: Recipe, steps: [Step]) -> Text {
+  length = steps.sum(step => Int(step.ticks()))
+  title = "Cue card: {steps.size.with_noun("step")}, {length.with_noun("tick")} in all\n"
+  [title, step_table(recipe, steps), totals_table(recipe, steps)].join("\n")
+}

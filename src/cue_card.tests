@@ -1,0 +1,52 @@
+import ./recipe { Region }
+import ./steps { Filter, Hands, Ticks }
+
+const street = Recipe {
+  minimum: 10,
+  pause: 30,
+  regions: [
+    Region { name: "wall", soft: 120, hard: 0 },
+    Region { name: "fenêtre", soft: 90, hard: 15 },
+    Region { name: "face", soft: 100, hard: 0 },
+  ],
+}
+
+fn after_pause(filter: Filter, action: Action, hands: Hands, ticks: Ticks) -> List<Step> {
+  [:pause(30), :expose(Exposure { filter, action, hands, ticks })]
+}
+
+test "each pause says what to change, and each exposure what to do" {
+  steps = after_pause(:soft, :base, Hands { left: 1, right: 2 }, 20)
+    + after_pause(:soft, :base, Hands { left: 1 }, 10)
+    + after_pause(:hard, :addition, Hands { left: 1 }, 15)
+    + after_pause(:soft, :base, Hands {}, 90)
+  expect render(street, steps) == """
+    Cue card: 8 steps, 255 ticks in all
+
+    Step  Ticks  Action    Filter       Left hand               Right hand
+       1     30  pause     put in soft  get paddle for fenêtre  get paddle for face
+       2     20  base      soft         shade fenêtre           shade face
+       3     30  pause                  keep                    put down
+       4     10  base      soft         shade fenêtre
+       5     30  pause     put in hard  get card for fenêtre
+       6     15  addition  hard         add to fenêtre
+       7     30  pause     put in soft  put down
+       8     90  base      soft
+
+    Region   Soft wanted  Soft given  Hard wanted  Hard given
+    wall             120         120            0           0
+    fenêtre           90          90           15          15
+    face             100         100            0           0
+
+    """
+}
+
+test "the light that's given is added up from the steps, and not copied from the recipe" {
+  card = render(street, after_pause(:hard, :base, Hands { right: 0 }, 77))
+  expect card.ends_with("""
+    wall             120           0            0           0
+    fenêtre           90           0           15          77
+    face             100           0            0          77
+
+    """)
+}
