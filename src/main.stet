@@ -1,39 +1,98 @@
-// darkroom RECIPE
+// darkroom RECIPE --out PROGRAM
 //
-// Reads a recipe, and reports any mistake in it.
+// Plans a recipe, saves the timer program, and prints its cue card.
 import cli
 import io
 import system
+import ./cue_card
+import ./old_timer { OldTimer }
+import ./planner { TooBrief, Unprintable }
 import ./recipe { Mistake, Recipe }
+import ./rules
+import ./steps { Program, Step }
+import ./writer
 
-// Checks a print's recipe.
-data Options { recipe: cli.File }
+// Turns a print's recipe into a timer program, and prints its cue card.
+data Options {
+  recipe: cli.File,
+  out: cli.File,  // where to save the timer program
+}
 
-Options is cli.Cli { recipe as "RECIPE" }
+Options is cli.Cli { recipe as "RECIPE", out as "-o --out PROGRAM" }
 
-// The ways that a run can fail. Each one holds the message for the user.
-type Failure = bad_input(Text)
+table Trouble | exit_code: u8 {
+  unprintable | 1
+  bad_input   | 2
+  lost_output | 3
+  misread     | 4
+}
+
+type Failure { trouble: Trouble, messages: List<Text> }
+
+fn failure(trouble: Trouble, message: Str) -> Failure { Failure { trouble, messages: [message] } }
 
 fn read_recipe(path: Path) -> Recipe {
-  text = io.read_text(path) catch e { fail Failure.bad_input("{e}") }
+  text = io.read_text(path) catch e { fail failure(:bad_input, "{e}") }
   recipe.parse(text) catch Mistake { problem, line } {
     place = if line is some(number) { "line {number}: " } else { "" }
-    fail Failure.bad_input("{place}{problem.message}")
+    fail failure(:bad_input, "{place}{problem.message}")
   }
 }
 
-fn run(options: Options) { _ = read_recipe(options.recipe.path()) }
+fn explain(cause: TooBrief, minimum: Int) -> Text {
+  wish = "{cause.ticks.with_noun("tick")} through the {cause.filter.name} filter"
+  "can't be arranged: {cause.region} wants {wish}, but no step may be shorter than {minimum}"
+}
 
-fn report(exit_code: u8, message: Str) -> u8 {
-  io.report(exit_code, "darkroom: {system.unquoted_line(message)}")
+fn write_program(wanted: Recipe) -> List<u8> {
+  steps = planner.plan(wanted) catch Unprintable { causes } {
+    messages = causes.map(cause => explain(cause, wanted.minimum))
+    fail Failure { trouble: :unprintable, messages }
+  }
+
+  writer.pack(Program { region_count: wanted.regions.size, steps })
+}
+
+// Nothing is proved about the writer or the C reader, so what passes through them is checked.
+fn read_back(wanted: Recipe, bytes: [u8]) -> List<Step> {
+  claim if succeeds { rules.prints(wanted, result) }
+
+  program = OldTimer.read(bytes) catch e {
+    fail failure(:misread, "nothing was saved, since the old reader refused the program: {e}")
+  }
+
+  if program.region_count != wanted.regions.size or not rules.check(wanted, program.steps) {
+    fail failure(:misread, "nothing was saved, since the old reader's steps don't fit the recipe")
+  }
+
+  program.steps
+}
+
+fn run(recipe_path: Path, out: Path) {
+  // Only bytes that have been read back and checked are saved, and the card is made from them.
+  claim before io.save(_, saved, _) { read_back(_, saved) returned _ }
+  claim before cue_card.render(_, shown) { read_back returned shown }
+  claim never uses files except [files.read, io.save]
+
+  wanted = read_recipe(recipe_path)
+  is_same = io.is_same_file(recipe_path, out) catch e { fail failure(:bad_input, "{e}") }
+  if is_same {
+    fail failure(:bad_input, "the program would overwrite the recipe")
+  }
+
+  bytes = write_program(wanted)
+  card = cue_card.render(wanted, read_back(wanted, bytes))
+  io.save(out, bytes) catch e { fail failure(:lost_output, "couldn't save the program: {e}") }
+  io.write_stdout(card) catch e {
+    fail failure(:lost_output, "the program was saved, but its cue card is incomplete: {e}")
+  }
 }
 
 fn main() -> u8 {
   options = cli.read<Options>("darkroom") catch e { return cli.report(e) }
-  run(options) catch failure {
-    return match failure {
-      :bad_input(message) => report(2, message)
-    }
+  run(options.recipe.path(), options.out.path()) catch Failure { trouble, messages } {
+    for message in messages { Log.line("darkroom: {system.unquoted_line(message)}") }
+    return trouble.exit_code
   }
 
   0

@@ -1,5 +1,7 @@
 // These tests run the real main on a simulated machine.
-import server/scenarios { CommandResult, run_command, write_file }
+import server/scenarios {
+  CommandResult, check_all_or_nothing, read_file, read_file_bytes, run_command, write_file,
+}
 
 const street = """
   minimum 10
@@ -10,25 +12,83 @@ const street = """
   """
 
 fn with_tool(scene: fn()) {
-  scenarios.run(main, autostart: false, files: [("street", street)], scene)
+  scenarios.run(
+    main,
+    autostart: false,
+    files: [("street", street), ("out", "the last program")],
+    scene,
+  )
 }
 
 fn refusal(exit_code: u8, message: Str) -> CommandResult {
   CommandResult { exit_code, stderr: "darkroom: {message}\n" }
 }
 
-test "a good recipe is accepted" with scenarios {
-  with_tool(() => { expect run_command("street") == CommandResult {} })
+test "the program is saved, and the card is of what the old reader finds in it" with scenarios {
+  with_tool(() => {
+    outcome = run_command("street --out out")
+    saved = OldTimer.read(read_file_bytes("out") else panic("the program was saved"))
+    expect saved.region_count == 3
+    expect outcome == CommandResult { stdout: cue_card.render(recipe.parse(street), saved.steps) }
+    expect outcome.stdout.ends_with("""
+      wall            120         120           40          40
+      face            100         100           40          40
+      sky             180         180           40          40
+
+      """)
+  })
+}
+
+test "a recipe that can't be arranged exits with 1, and changes nothing" with scenarios {
+  with_tool(() => {
+    write_file("x", "minimum 10\npause 30\nregion eyes soft 1 hard 9")
+    expect run_command("x -o out") == CommandResult {
+      exit_code: 1,
+      stderr: """
+        darkroom: can't be arranged: eyes wants 1 tick through the soft filter, but no step may be shorter than 10
+        darkroom: can't be arranged: eyes wants 9 ticks through the hard filter, but no step may be shorter than 10
+
+        """,
+    }
+
+    expect read_file("out") == "the last program"
+  })
 }
 
 test "a recipe that can't be read or has a mistake exits with 2" with scenarios {
   with_tool(() => {
-    expect run_command("x") == refusal(2, "\"x\": no such file or folder")
+    expect run_command("x -o out") == refusal(2, "\"x\": no such file or folder")
 
     write_file("x", "pause 30\nminimum 0")
-    expect run_command("x") == refusal(2, "line 2: the minimum has to be at least 1 tick")
+    expect run_command("x -o out") == refusal(2, "line 2: the minimum has to be at least 1 tick")
 
     write_file("x", "pause 30\nminimum 1")
-    expect run_command("x") == refusal(2, "there's no line such as `region sky soft 180 hard 40`")
+    expect run_command("x -o out")
+      == refusal(2, "there's no line such as `region sky soft 180 hard 40`")
   })
+}
+
+test "the recipe is never overwritten" with scenarios {
+  with_tool(() => {
+    expect run_command("street -o ./street") == refusal(2, "the program would overwrite the recipe")
+    expect read_file("street") == street
+  })
+}
+
+test "no card is printed for a program that couldn't be saved" with scenarios {
+  with_tool(() => {
+    expect run_command("street -o nowhere/out")
+      == refusal(3, "couldn't save the program: \"nowhere/out\": no such file or folder")
+  })
+}
+
+test "whatever fails, the file holds the old program or the new one" with scenarios {
+  with_tool(() => check_all_or_nothing("street -o out"))
+}
+
+test "a program that the old reader refuses, or reads as other light, is stopped" {
+  wanted = recipe.parse(street)
+  other = recipe.parse(each(street.replace("180", "181"), street + "\nregion edge soft 0 hard 0"))
+  expect read_back(wanted, write_program(other)) fails Failure { trouble: :misread, .. }
+  expect read_back(wanted, write_program(wanted)[1..]) fails Failure { trouble: :misread, .. }
 }

@@ -19,9 +19,21 @@ expect_text() {
 }
 
 printf 'minimum 10\npause 30\nregion sky soft 180 hard 40\n' > recipe
-expect_exit 0 "$PROGRAM" recipe
+expect_exit 0 "$PROGRAM" recipe --out program
+expect_text out 'sky             180         180           40          40'
+test "$(head -c 4 program)" = DKT1
 
-expect_exit 2 "$PROGRAM" missing
+cp program before
+printf 'minimum 50\npause 30\nregion sky soft 180 hard 40\n' > hurried
+expect_exit 1 "$PROGRAM" hurried --out program
+expect_text err 'sky wants 40 ticks through the hard filter'
+cmp before program
+
+ln -s recipe link
+expect_exit 2 "$PROGRAM" recipe --out link
+expect_text err 'would overwrite the recipe'
+
+expect_exit 2 "$PROGRAM" missing --out program
 expect_text err 'no such file or folder'
 
 expect_exit 0 "$PROGRAM" --help
