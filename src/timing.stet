@@ -6,6 +6,18 @@ import ./steps { Hands, Ticks }
 // Whether steps that are all long enough can add up to this.
 pub fn is_workable(ticks: Int, minimum: Minimum) -> Bool { ticks == 0 or ticks >= minimum }
 
+// The longest step that can be taken out of all these amounts, and leave each of them workable.
+pub fn longest_cut(amounts: [Ticks], minimum: Minimum) -> Ticks? {
+  claim if result is some(cut) {
+    cut >= minimum and every amount in amounts { is_workable(amount - cut, minimum) }
+  }
+
+  least = try amounts.min()
+  leaves_sliver = amounts.any(amount => not is_workable(amount - least, minimum))
+  cut = if leaves_sliver { least - minimum } else { least }
+  if cut >= minimum { cut } else { none }
+}
+
 // Finds the region that's owed the most, leaving out those that the hands are busy with. A tie goes
 // to the first.
 pub fn most_owed(owed: [Ticks], busy: Hands) -> Size? {

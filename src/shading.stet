@@ -1,0 +1,75 @@
+// Divides a base exposure into steps, so that two hands can do all of its shading.
+//
+// This takes the step that looks best and never goes back, so it can miss a tight fit. The planner
+// then uses another base.
+
+import ./recipe { Minimum }
+import ./rules { delivers, light_from_all }
+import ./steps { Exposure, Filter, Hands, Ticks }
+import ./timing { longest_cut, most_owed }
+
+// What's left of the base exposure, and of each region's time in the shade.
+type Left { ticks: Ticks, shade: List<Ticks> }
+
+// A turn is whole unless it had to stop early, so as not to leave a sliver.
+type Turn { hands: Hands, ticks: Ticks, is_whole: Bool }
+
+// How long the hands could stay like this before the region has had all its shade, or all its
+// light.
+fn Left.limit(self, region: Size, hands: Hands) -> Ticks {
+  if hands.has(region) { @shade[region] } else { @ticks - @shade[region] }
+}
+
+// The longest turn with these hands, if it leaves no more shading than two hands have time for.
+fn Left.turn(self, hands: Hands, minimum: Minimum) -> Turn? {
+  var limits: List<Ticks> = List.filled_by(@shade.size, region => @limit(region, hands))
+  limits.push(@ticks)
+  ticks = try longest_cut(limits, minimum)
+
+  spare = 2 * @ticks - @shade.sum(shade => Int(shade))
+  idle_hands = [hands.left, hands.right].count(hand => hand is none)
+  if idle_hands * ticks > spare { return none }
+  Turn { hands, ticks, is_whole: limits.has(ticks) }
+}
+
+// The region that needs the most shade is always in hand. A whole turn is preferred, since one that
+// stops early tends to cost an extra step.
+fn Left.next_turn(self, minimum: Minimum) -> Turn? {
+  first = most_owed(@shade, Hands {})
+  alone = Hands { left: first }
+  with_second = Hands { left: first, right: most_owed(@shade, alone) }
+  with_third = Hands { left: first, right: most_owed(@shade, with_second) }
+
+  var fallback: Turn? = none
+  for hands in [with_second, with_third, alone] {
+    turn = @turn(hands, minimum) else continue
+    if turn.is_whole { return turn }
+    if fallback is none { fallback = turn }
+  }
+
+  fallback
+}
+
+// Returns steps that last `base` ticks in all, and give each region just its share of them.
+pub fn schedule(base: Ticks, shares: [Ticks], filter: Filter, minimum: Minimum) -> List<Exposure>? {
+  require shares.all(share => share <= base)
+  claim if result is some(exposures) { delivers(exposures, shares, filter, minimum) }
+
+  var exposures = List<Exposure>()
+  var left = Left { ticks: base, shade: shares.map(share => Ticks(base - share)) }
+  while left.ticks > 0 {
+    invariant left.shade.size == shares.size
+    invariant every region, shade in left.shade {
+      shade <= left.ticks
+        and light_from_all(exposures, region, filter) + left.ticks - shade == shares[region]
+    }
+
+    Turn { hands, ticks, .. } = try left.next_turn(minimum)
+    if hands.left is some(region) { left.shade[region] -= ticks }
+    if hands.right is some(region) { left.shade[region] -= ticks }
+    left.ticks -= ticks
+    exposures.push(Exposure { filter, action: :base, hands, ticks })
+  }
+
+  exposures
+}

@@ -1,0 +1,33 @@
+// Returns each step's left hand, right hand and ticks, for a minimum of 10.
+fn turns(base: Ticks, shares: [Ticks]) -> List<(Size?, Size?, Int)>? {
+  exposures = try schedule(base, shares, :soft, 10)
+  exposures.map(step => (step.hands.left, step.hands.right, step.ticks))
+}
+
+test "a base that needs no shading is one step" {
+  expect turns(120, [120, 120]) == [(none, none, 120)]
+}
+
+test "two regions are shaded together" {
+  expect turns(120, [100, 90]) == [(1, 0, 20), (1, none, 10), (none, none, 90)]
+}
+
+test "regions are shaded in turn if together they would leave a sliver" {
+  expect turns(120, [100, 95]) == [(1, none, 25), (0, none, 20), (none, none, 75)]
+}
+
+test "three regions can keep both hands busy for the whole base" {
+  expect turns(90, [30, 30, 30]) == [(0, 1, 30), (2, 0, 30), (1, 2, 30)]
+}
+
+test "a third hand is never called for" { expect turns(90, [29, 30, 30]) is none }
+
+test "with a minimum of one tick, all shading that two hands have time for is arranged" (
+  length: u8,
+  drawn: List<u8>,
+) {
+  base = Int(length)
+  shade = drawn.map(ticks => Int(ticks) % (base + 1))
+  exposures = schedule(base, shade.map(ticks => Ticks(base - ticks)), :hard, 1)
+  expect (exposures is not none) == (shade.sum() <= 2 * base)
+}
