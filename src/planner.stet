@@ -1,6 +1,6 @@
 // Turns a recipe into steps.
 
-import ./additions
+import ./bases
 import ./recipe { Recipe }
 import ./rules { delivers, has_pauses, is_unhurried, light, light_from_all, prints }
 import ./steps { Exposure, Filter, Step, Ticks }
@@ -33,8 +33,6 @@ fn find_too_brief(recipe: Recipe) -> List<TooBrief> {
   causes
 }
 
-fn pause_ticks(recipe: Recipe) -> Ticks { max(recipe.pause, recipe.minimum) }
-
 // Even the first exposure has a pause, since both hands may be needed after starting the timer.
 fn with_pauses(recipe: Recipe, exposures: [Exposure]) -> List<Step> {
   claim has_pauses(recipe, result)
@@ -48,7 +46,7 @@ fn with_pauses(recipe: Recipe, exposures: [Exposure]) -> List<Step> {
 
   var steps = List<Step>()
   for exposure in exposures {
-    steps.push(:pause(pause_ticks(recipe)))
+    steps.push(:pause(recipe.pause_ticks()))
     steps.push(:expose(exposure))
   }
 
@@ -57,7 +55,7 @@ fn with_pauses(recipe: Recipe, exposures: [Exposure]) -> List<Step> {
 
 fn plan_filter(recipe: Recipe, filter: Filter) -> List<Exposure> {
   wanted: List<Ticks> = recipe.regions.map(region => region.wanted(filter))
-  additions.schedule(wanted, filter, recipe.minimum)
+  bases.arrange(recipe, wanted, filter)
 }
 
 pub fn plan(recipe: Recipe) -> List<Step> {
@@ -69,8 +67,26 @@ pub fn plan(recipe: Recipe) -> List<Step> {
   with_pauses(recipe, plan_filter(recipe, :soft) + plan_filter(recipe, :hard))
 }
 
-// No recipe is turned down that some other planner could have arranged.
+// With `plan`'s first claim, this says that no recipe is turned down that any steps could print.
 pub proof fn refuses_only_the_impossible(recipe: Recipe, steps: [Step]) {
   require prints(recipe, steps)
-  claim plan(recipe) succeeds
+  claim not is_too_brief(recipe)
+
+  prove every at in 0..recipe.regions.size {
+    not (0 < light(steps, at, :soft) < recipe.minimum)
+      and not (0 < light(steps, at, :hard) < recipe.minimum)
+  } by {
+    light_is_never_brief(recipe, steps, at, :soft)
+    light_is_never_brief(recipe, steps, at, :hard)
+  }
+}
+
+// A region that gets any light gets at least one whole step of it.
+proof fn light_is_never_brief(recipe: Recipe, steps: [Step], region: Int, filter: Filter) {
+  require is_unhurried(recipe, steps)
+  claim light(steps, region, filter) == 0 or light(steps, region, filter) >= recipe.minimum
+
+  if steps.size > 0 {
+    light_is_never_brief(recipe, steps[..steps.size - 1], region, filter)
+  }
 }

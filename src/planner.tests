@@ -91,3 +91,17 @@ test "a print that needs no light has no steps" { expect plan(recipe_of([(0, 0)]
 test "a pause is lengthened to the minimum" {
   expect plan(recipe_of([(50, 0)], pause: 3))[0] == :pause(10)
 }
+
+test "soft comes before hard, and each filter's additions follow its base" (
+  drawn: List<(u8?, u8?)>,
+) {
+  steps = plan(recipe_of(drawn.map(((soft, hard)) => (above(10, soft), above(10, hard)))))
+  var stages = List<(Bool, Bool)>()
+  for step in steps {
+    if step is :expose(exposure) {
+      stages.push((exposure.filter == :hard, exposure.action == :addition))
+    }
+  }
+
+  expect stages == stages.sorted()
+}

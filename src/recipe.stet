@@ -13,6 +13,9 @@ pub data Recipe {
   regions: List<Region>,
 }
 
+// A pause is a step too, so it's never shorter than the minimum.
+pub fn Recipe.pause_ticks(self) -> Ticks { max(@pause, @minimum) }
+
 pub fn Region.wanted(self, filter: Filter) -> Ticks {
   match filter {
     :soft => @soft

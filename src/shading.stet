@@ -27,7 +27,7 @@ fn Left.turn(self, hands: Hands, minimum: Minimum) -> Turn? {
   ticks = try longest_cut(limits, minimum)
 
   spare = 2 * @ticks - @shade.sum(shade => Int(shade))
-  idle_hands = [hands.left, hands.right].count(hand => hand is none)
+  idle_hands = 2 - hands.tool_count()
   if idle_hands * ticks > spare { return none }
   Turn { hands, ticks, is_whole: limits.has(ticks) }
 }

@@ -23,6 +23,8 @@ pub data Program { region_count: Size, steps: List<Step> }
 
 pub fn Hands.has(self, region: Int) -> Bool { @left == region or @right == region }
 
+pub fn Hands.tool_count(self) -> Int { [@left, @right].count(hand => hand is not none) }
+
 pub fn Exposure.lights(self, region: Int) -> Bool {
   match @action {
     :base => not @hands.has(region)

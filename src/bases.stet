@@ -1,0 +1,61 @@
+// Chooses the base exposure that the regions share through one filter.
+
+import ./additions
+import ./recipe { Minimum, Recipe }
+import ./rules { delivers }
+import ./shading
+import ./steps { Exposure, Filter, Ticks }
+import ./timing { is_workable, longest_cut }
+
+// Each region takes as much of the base as it can, and the rest as an addition. One that's within
+// a minimum step of the base takes less of it, so that its shading and its addition are both long
+// enough.
+fn around_base(base: Ticks, wanted: [Ticks], filter: Filter, minimum: Minimum) -> List<Exposure>? {
+  require wanted.all(ticks => is_workable(ticks, minimum))
+  claim if result is some(exposures) { delivers(exposures, wanted, filter, minimum) }
+
+  shares: List<Ticks> = wanted.map(ticks => longest_cut([ticks, base], minimum) else 0)
+  extra: List<Ticks> = List.filled_by(wanted.size, at => Ticks(wanted[at] - shares[at]))
+  shaded = try shading.schedule(base, shares, filter, minimum)
+  shaded + additions.schedule(extra, filter, minimum)
+}
+
+// A base is worth trying if it suits a region as it is, or with the shortest shading or addition.
+fn candidates(wanted: [Ticks], minimum: Minimum) -> List<Ticks> {
+  var bases = Set<Ticks>()
+  for ticks in wanted {
+    for nearby in [ticks, ticks - minimum, ticks + minimum] {
+      if Ticks.of(nearby) is some(base) { bases.add(base) }
+    }
+  }
+
+  bases.keys()
+}
+
+// Less is better, and an earlier field matters more.
+data Effort { running_ticks: Int, tool_ticks: Int }
+
+Effort is Ordered
+
+fn effort(recipe: Recipe, exposures: [Exposure]) -> Effort {
+  Effort {
+    running_ticks: exposures.sum(exposure => recipe.pause_ticks() + exposure.ticks),
+    tool_ticks: exposures.sum(exposure => exposure.hands.tool_count() * exposure.ticks),
+  }
+}
+
+pub fn arrange(recipe: Recipe, wanted: [Ticks], filter: Filter) -> List<Exposure> {
+  require wanted.all(ticks => is_workable(ticks, recipe.minimum))
+  claim delivers(result, wanted, filter, recipe.minimum)
+
+  // Additions with no base always work, so there's an answer even if no base does.
+  var best = additions.schedule(wanted, filter, recipe.minimum)
+  for base in candidates(wanted, recipe.minimum) {
+    invariant delivers(best, wanted, filter, recipe.minimum)
+
+    exposures = around_base(base, wanted, filter, recipe.minimum) else continue
+    if effort(recipe, exposures) < effort(recipe, best) { best = exposures }
+  }
+
+  best
+}
