@@ -3,7 +3,7 @@
 import ./bases
 import ./recipe { Recipe }
 import ./rules { delivers, has_pauses, is_unhurried, light, light_from_all, prints }
-import ./steps { Exposure, Filter, Step, Ticks }
+import ./steps { Exposure, Filter, Hands, Step, Ticks }
 import ./timing { is_workable }
 
 // An exposure that's more than nothing, but less than the shortest step.
@@ -33,6 +33,13 @@ fn find_too_brief(recipe: Recipe) -> List<TooBrief> {
   causes
 }
 
+// Swaps the tools if that saves passing one from hand to hand in the dark.
+fn following(hands: Hands, last: Hands) -> Hands {
+  crosses = (hands.left is not none and hands.left == last.right)
+    or (hands.right is not none and hands.right == last.left)
+  if crosses { Hands { left: hands.right, right: hands.left } } else { hands }
+}
+
 // Even the first exposure has a pause, since both hands may be needed after starting the timer.
 fn with_pauses(recipe: Recipe, exposures: [Exposure]) -> List<Step> {
   claim has_pauses(recipe, result)
@@ -44,10 +51,11 @@ fn with_pauses(recipe: Recipe, exposures: [Exposure]) -> List<Step> {
     light(result, region, filter) == light_from_all(exposures, region, filter)
   }
 
-  var steps = List<Step>()
+  var steps = List<Step>(), hands = Hands {}
   for exposure in exposures {
+    hands = following(exposure.hands, hands)
     steps.push(:pause(recipe.pause_ticks()))
-    steps.push(:expose(exposure))
+    steps.push(:expose(Exposure { ..exposure, hands }))
   }
 
   steps

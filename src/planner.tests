@@ -105,3 +105,19 @@ test "soft comes before hard, and each filter's additions follow its base" (
 
   expect stages == stages.sorted()
 }
+
+// Expects that no tool has to cross from one hand to the other.
+fn expect_steady_hands(steps: [Step]) {
+  var last = Hands {}
+  for step in steps {
+    :expose(Exposure { hands, .. }) = step else continue
+    expect hands.left is none or hands.left != last.right
+    expect hands.right is none or hands.right != last.left
+    last = hands
+  }
+}
+
+test "a tool stays in the hand that holds it" (drawn: List<u8>) {
+  expect_steady_hands(plan(recipe_of([(90, 0), (90, 0), (90, 0), (30, 0), (30, 0), (30, 0)])))
+  expect_steady_hands(plan(recipe_of(drawn.map(soft => (above(10, soft), Ticks(0))))))
+}
