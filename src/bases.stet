@@ -33,12 +33,14 @@ fn candidates(wanted: [Ticks], minimum: Minimum) -> List<Ticks> {
 }
 
 // Less is better, and an earlier field matters more.
-data Effort { running_ticks: Int, tool_ticks: Int }
+data Effort { disturbs_background: Bool, running_ticks: Int, tool_ticks: Int }
 
 Effort is Ordered
 
 fn effort(recipe: Recipe, exposures: [Exposure]) -> Effort {
   Effort {
+    disturbs_background: recipe.background is some(region)
+      and exposures.any(exposure => exposure.hands.has(region)),
     running_ticks: exposures.sum(exposure => recipe.pause_ticks() + exposure.ticks),
     tool_ticks: exposures.sum(exposure => exposure.hands.tool_count() * exposure.ticks),
   }

@@ -1,9 +1,9 @@
 import ./recipe { Region }
 
 // Describes the steps for these soft exposures, with a minimum of 10 and pauses of 30.
-fn outline(wanted: [Ticks]) -> Text {
+fn outline(wanted: [Ticks], background: Size? = none) -> Text {
   regions = wanted.map(soft => Region { name: "", soft, hard: 0 })
-  exposures = arrange(Recipe { minimum: 10, pause: 30, regions }, wanted, :soft)
+  exposures = arrange(Recipe { minimum: 10, pause: 30, regions, background }, wanted, :soft)
   exposures
     .map(exposure => {
       tools = [exposure.hands.left, exposure.hands.right].filter_map(hand => hand)
@@ -37,4 +37,13 @@ test "the base is lower when there's too much to shade" {
 
 test "there's no base when three regions want no light" {
   expect outline([0, 0, 0, 50]) == "addition 50 [3]"
+}
+
+test "the background sets the base, even if another would be less work" {
+  expect outline([100, 120, 120]) == "base 20 [0], base 100 []"
+  expect outline([100, 120, 120], background: 0) == "base 100 [], addition 20 [1, 2]"
+}
+
+test "the background gets a tool when the rest would take more than two hands to shade" {
+  expect outline([120, 20, 20, 20], background: 0) == "base 20 [], addition 100 [0]"
 }

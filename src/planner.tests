@@ -57,13 +57,19 @@ fn above(minimum: Int, distance: u8?) -> Ticks {
   if distance is some(ticks) { minimum + ticks } else { 0 }
 }
 
-test "a larger recipe is printed exactly" (drawn: List<(u8?, u8?)>, spare: u8, pause: u8) {
+test "a larger recipe is printed exactly" (
+  drawn: List<(u8?, u8?)>,
+  spare: u8,
+  pause: u8,
+  has_background: Bool,
+) {
   minimum = 1 + Int(spare)
-  recipe = recipe_of(
+  var recipe = recipe_of(
     drawn.map(((soft, hard)) => (above(minimum, soft), above(minimum, hard))),
     minimum,
     pause,
   )
+  if has_background and not drawn.is_empty() { recipe.background = 0 }
   expect_printed(recipe, plan(recipe))
 }
 

@@ -11,6 +11,7 @@ pub data Recipe {
   minimum: Minimum,  // the shortest step that the printer can perform
   pause: Ticks,      // how long the printer needs to change tools
   regions: List<Region>,
+  background: Size? = none,  // the position of a region to keep tools off, if that can be done
 }
 
 // A pause is a step too, so it's never shorter than the minimum.
@@ -24,7 +25,7 @@ pub fn Region.wanted(self, filter: Filter) -> Ticks {
 }
 
 pub table Problem | message: Str {
-  unknown_line    | "a line has to begin with minimum, pause or region"
+  unknown_line    | "a line has to begin with minimum, pause, region or background"
   bad_setting     | "expected one number of ticks, as in `minimum 10` or `pause 30`"
   bad_region      | "expected a name and two exposures, as in `region sky soft 180 hard 40`"
   bad_ticks       | "ticks have to be a whole number from 0 to 4294967295"
@@ -45,6 +46,7 @@ type Partial {
   minimum: Minimum? = none,
   pause: Ticks? = none,
   regions: List<Region> = [],
+  background: Size? = none,
   name_keys: Set<Text> = Set(),
 }
 
@@ -85,6 +87,11 @@ fn Partial.add_line(edit self, line: Str) {
       @pause = parse_setting(words[1..])
     }
     "region" => @add_region(parse_region(words[1..]))
+    "background" => {
+      if @background is not none { fail Problem.repeated }
+      @background = @regions.size
+      @add_region(parse_region(words[1..]))
+    }
     else => fail Problem.unknown_line
   }
 }
@@ -100,5 +107,5 @@ pub fn parse(text: Str) -> Recipe {
   minimum = partial.minimum else fail Mistake { problem: :missing_minimum }
   pause = partial.pause else fail Mistake { problem: :missing_pause }
   if partial.regions.is_empty() { fail Mistake { problem: :missing_region } }
-  Recipe { minimum, pause, regions: partial.regions }
+  Recipe { minimum, pause, regions: partial.regions, background: partial.background }
 }

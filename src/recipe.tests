@@ -76,3 +76,11 @@ test "nothing that's left out is guessed" {
   expect parse("minimum 1") fails Mistake { problem: :missing_pause, line: none }
   expect parse("minimum 1\npause 1") fails Mistake { problem: :missing_region, line: none }
 }
+
+test "one region may be the background" {
+  text = "minimum 1\npause 1\nregion a soft 1 hard 2\nbackground b soft 3 hard 4"
+  expect parse(text).background == 1
+  expect parse(text).regions[1] == Region { name: "b", soft: 3, hard: 4 }
+  expect parse(text + "\nbackground c soft 1 hard 1") fails Mistake { problem: :repeated, line: 5 }
+  expect problem_with("background été soft 1 hard 1") == :repeated_name
+}
