@@ -1,0 +1,49 @@
+#!/usr/bin/env python3
+"""Runs the built program on large recipes, and totals the saved bytes without any of its code."""
+import os
+import random
+import struct
+import subprocess
+import zlib
+
+MINIMUM, PAUSE = 10, 30
+
+
+def total_light(program):
+    magic, region_count, step_count = struct.unpack_from("<4sII", program)
+    assert magic == b"DKT1" and len(program) == 16 + 14 * step_count
+    assert program[-4:] == struct.pack("<I", zlib.crc32(program[:-4]))
+
+    light = [[0, 0] for _ in range(region_count)]
+    paused = 0
+    for action, filter_code, ticks, *hands in struct.iter_unpack("<BBIII", program[12:-4]):
+        assert ticks >= MINIMUM
+        if action == 0:
+            paused = ticks
+            continue
+        assert paused >= PAUSE
+        paused = 0
+        for region in range(region_count):
+            if (region + 1 in hands) == (action == 2):
+                light[region][filter_code - 1] += ticks
+    return light
+
+
+def check(region_count, least, most):
+    wanted = [[random.randint(least, most) for _filter in range(2)] for _ in range(region_count)]
+    with open("recipe", "w") as recipe:
+        print(f"minimum {MINIMUM}\npause {PAUSE}", file=recipe)
+        for at, (soft, hard) in enumerate(wanted):
+            print(f"region r{at} soft {soft} hard {hard}", file=recipe)
+
+    card = subprocess.check_output([os.environ["PROGRAM"], "recipe", "--out", "program"], text=True)
+    with open("program", "rb") as program:
+        assert total_light(program.read()) == wanted
+    totals = [line.split() for line in card.splitlines()[-region_count:]]
+    assert totals == [f"r{at} {s} {s} {h} {h}".split() for at, (s, h) in enumerate(wanted)]
+
+
+random.seed(1)
+check(1000, MINIMUM, 100_000)
+# Long exposures that are close together are the slowest to plan, since nearly every base works.
+check(300, 2**32 - 100_000, 2**32 - 1)
