@@ -71,6 +71,8 @@ fn read_back(wanted: Recipe, bytes: [u8]) -> List<Step> {
 fn run(recipe_path: Path, out: Path) {
   // Only bytes that have been read back and checked are saved, and the card is made from them.
   claim before io.save(_, saved, _) { read_back(_, saved) returned _ }
+  claim before read_back(checked, _) { read_recipe returned checked }
+  claim read_back.calls.size <= 1
   claim before cue_card.render(_, shown) { read_back returned shown }
   claim never uses files except [files.read, io.save]
 
