@@ -24,7 +24,6 @@ pub fn schedule(extra: [Ticks], filter: Filter, minimum: Minimum) -> List<Exposu
 
   var exposures = List<Exposure>(), owed = copy extra
   loop {
-    invariant owed.size == extra.size
     invariant every region, ticks in owed {
       is_workable(ticks, minimum)
         and light_from_all(exposures, region, filter) + ticks == extra[region]

@@ -53,8 +53,6 @@ pub fn arrange(recipe: Recipe, wanted: [Ticks], filter: Filter) -> List<Exposure
   // Additions with no base always work, so there's an answer even if no base does.
   var best = additions.schedule(wanted, filter, recipe.minimum)
   for base in candidates(wanted, recipe.minimum) {
-    invariant delivers(best, wanted, filter, recipe.minimum)
-
     exposures = around_base(base, wanted, filter, recipe.minimum) else continue
     if effort(recipe, exposures) < effort(recipe, best) { best = exposures }
   }

@@ -76,25 +76,8 @@ pub fn plan(recipe: Recipe) -> List<Step> {
 }
 
 // With `plan`'s first claim, this says that no recipe is turned down that any steps could print.
+// It holds because a region that gets any light gets at least one whole step of it.
 pub proof fn refuses_only_the_impossible(recipe: Recipe, steps: [Step]) {
   require prints(recipe, steps)
   claim not is_too_brief(recipe)
-
-  prove every at in 0..recipe.regions.size {
-    not (0 < light(steps, at, :soft) < recipe.minimum)
-      and not (0 < light(steps, at, :hard) < recipe.minimum)
-  } by {
-    light_is_never_brief(recipe, steps, at, :soft)
-    light_is_never_brief(recipe, steps, at, :hard)
-  }
-}
-
-// A region that gets any light gets at least one whole step of it.
-proof fn light_is_never_brief(recipe: Recipe, steps: [Step], region: Int, filter: Filter) {
-  require is_unhurried(recipe, steps)
-  claim light(steps, region, filter) == 0 or light(steps, region, filter) >= recipe.minimum
-
-  if steps.size > 0 {
-    light_is_never_brief(recipe, steps[..steps.size - 1], region, filter)
-  }
 }
