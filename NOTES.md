@@ -7,7 +7,10 @@
   itself, and calls C only to read them back. The old packer stays as the tests' reference.
 - **What can one hand do?** Taken as: shade any one region during the base exposure, or hold a card
   that lets light onto any one region afterward. Regions don't overlap, and together they are the
-  whole print. A region that takes both hands, or that no card can single out, can't be described.
+  whole print. A region that takes both hands can't be described.
+- **May a recipe forbid tools on a region?** Taken as no. `background` is a preference. If the
+  planner finds no way to leave it alone, the cue card calls for a tool there, and the recipe isn't
+  refused. The search for shading is greedy, so it can miss a way that's a tight fit.
 - **Is a pause a step?** Taken as yes, so a pause is never shorter than the minimum either.
 
 ## Rules that must always hold
@@ -18,3 +21,16 @@
 5. My recipe is only turned down if no program could print it. Then I'm told why, no exposure is
    rounded to fit, and the program that I had is left alone.
 6. The cue card and its totals describe the program that was saved, as the old reader reads it.
+
+## Other rules
+- Of the plans tried for a filter, one with no tool on the background wins, then the shortest
+  with its pauses, then the one with the least time holding tools.
+- A region that's within a minimum step of the base is both shaded and added to.
+- A filter may have additions and no base. One that no region wants has no steps.
+- A tool that's needed in two exposures running stays in the same hand.
+- `minimum` and `pause` are both required, once each and in any order, with at least one region.
+- Ticks are whole numbers up to 4,294,967,295, the most that a step holds. The minimum is at least 1.
+- A recipe is UTF-8, and `#` begins a comment. Only its first mistake is reported.
+- A name may have several words, but no control characters. Names that differ only in case clash.
+- The program replaces any file at `--out`, unless that's the recipe. The card is printed after it's
+  saved, and not at all if the save fails.
