@@ -1,3 +1,4 @@
+import ./printer { act_out }
 import ./recipe { Region }
 import ./steps { Filter, Hands, Ticks }
 
@@ -47,6 +48,48 @@ test "the light that's given is added up from the steps, and not copied from the
     wall             120           0            0           0
     fenêtre           90           0           15          77
     face             100           0            0          77
+
+    """)
+}
+
+// Every way to hold two tools for the street's regions, with either filter.
+fn all_exposures() -> List<Exposure> {
+  var exposures = List<Exposure>()
+  places: List<Size?> = [none, 0, 1, 2]
+  for filter in Filter.all {
+    for action in Action.all {
+      for left in places {
+        for right in places {
+          if left == right and (left is not none or action == :addition) { continue }
+          exposures.push(Exposure { filter, action, hands: Hands { left, right }, ticks: 25 })
+        }
+      }
+    }
+  }
+
+  exposures
+}
+
+test "the card takes the printer from any exposure to any other, and back" {
+  names = street.regions.map(region => region.name)
+  wanted = street.regions.map(region => (Int(region.soft), Int(region.hard)))
+  for first in all_exposures() {
+    for second in all_exposures() {
+      var steps = List<Step>()
+      for exposure in [first, second, first] { steps += [:pause(30), :expose(exposure)] }
+      expect act_out(render(street, steps), names, wanted).steps == steps
+    }
+  }
+}
+
+test "only the pause just before an exposure changes anything" {
+  steps = [Step.pause(11)] + after_pause(:hard, :addition, Hands { right: 2 }, 15) + [:pause(12)]
+  expect render(street, steps).contains("""
+    Step  Ticks  Action    Filter       Left hand  Right hand
+       1     11  pause
+       2     30  pause     put in hard             get card for face
+       3     15  addition  hard                    add to face
+       4     12  pause
 
     """)
 }

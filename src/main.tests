@@ -2,6 +2,7 @@
 import server/scenarios {
   CommandResult, check_all_or_nothing, read_file, read_file_bytes, run_command, write_file,
 }
+import ./printer { act_out }
 
 const street = """
   minimum 10
@@ -36,6 +37,50 @@ test "the program is saved, and the card is of what the old reader finds in it" 
       sky             180         180           40          40
 
       """)
+  })
+}
+
+// Some of these could be taken for cues, or for each other.
+const names: List<Text> = ["sky", "keep", "put down", "ciel d'été", "sky 2", "add to sky", "soft"]
+
+// Each exposure is drawn as its distance above the minimum, or as no light.
+type Distances = List<(u8?, u8?)> where 1 <= it.size <= 7
+
+test "acting out the printed card performs the saved program, and prints the recipe" (
+  drawn: Distances,
+  spare: u8,
+  pause: u8,
+  background: u8,
+) with scenarios {
+  minimum = 1 + Int(spare) % 40
+  wanted = drawn.map(
+    ((soft, hard)) => (
+      soft.map(ticks => minimum + ticks) else 0,
+      hard.map(ticks => minimum + ticks) else 0,
+    )
+  )
+
+  var text = "minimum {minimum}\npause {pause}\n"
+  for at, (soft, hard) in wanted {
+    keyword = if at == background % 8 { "background" } else { "region" }
+    text.add("{keyword} {names[at]} soft {soft} hard {hard}\n")
+  }
+
+  with_tool(() => {
+    write_file("x", text)
+    outcome = run_command("x --out out")
+    expect outcome.exit_code == 0 and outcome.stderr == ""
+
+    saved = OldTimer.read(read_file_bytes("out") else panic("the program was saved"))
+    done = act_out(outcome.stdout, names[..wanted.size], wanted)
+    expect done.steps == saved.steps
+    expect done.paper == wanted
+    for at, step in done.steps {
+      expect step.ticks() >= minimum
+      if step is :expose(_) {
+        expect done.steps[at - 1] is :pause(ticks) and ticks >= pause
+      }
+    }
   })
 }
 

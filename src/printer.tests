@@ -1,0 +1,138 @@
+// A printer who has only the cue card, and does just what its words say. It calls none of the code.
+import ./steps { Exposure, Filter, Hands, Step, Ticks }
+
+type Tool = paddle(Text) | card(Text)
+
+pub data Performance {
+  steps: List<Step>,        // what the printer did
+  paper: List<(Int, Int)>,  // the soft and hard light that fell on each region
+}
+
+type Printer {
+  names: List<Text>,
+  filter: Filter? = none,
+  left: Tool? = none,
+  right: Tool? = none,
+  done: Performance,
+}
+
+// Every cue has to be understood, and none may ask for what's already so.
+fn change_tool(edit hand: Tool?, cue: Str) {
+  if cue == "" {
+    expect hand is none
+  } else if cue == "keep" {
+    expect hand is not none
+  } else if cue == "put down" {
+    expect hand is not none
+    hand = none
+  } else {
+    tool: Tool = if cue.strip_prefix("get paddle for ") is some(name) {
+      :paddle(name)
+    } else {
+      :card(cue.strip_prefix("get card for ") else panic("unknown cue: {cue}"))
+    }
+
+    expect hand != tool
+    hand = tool
+  }
+}
+
+fn Printer.pause(edit self, ticks: Ticks, filter_cue: Str, left_cue: Str, right_cue: Str) {
+  if filter_cue != "" {
+    name = filter_cue.strip_prefix("put in ") else panic("unknown cue: {filter_cue}")
+    expect @filter?.name != name
+    @filter = Filter.from_name(name)
+  }
+
+  change_tool(edit @left, left_cue)
+  change_tool(edit @right, right_cue)
+  @done.steps.push(:pause(ticks))
+}
+
+// Returns the region that the hand's tool is for. The lamp is on, so it's too late to fetch
+// another.
+fn Printer.use_tool(self, hand: Tool?, action: Str, cue: Str) -> Size? {
+  match hand {
+    none => {
+      expect cue == ""
+      none
+    }
+    some(:paddle(name)) => {
+      expect action == "base" and cue == "shade {name}"
+      @names.find(name)
+    }
+    some(:card(name)) => {
+      expect action == "addition" and cue == "add to {name}"
+      @names.find(name)
+    }
+  }
+}
+
+// The light follows from what the pauses left in the enlarger and the hands, and not from this row.
+fn Printer.expose(edit self, ticks: Ticks, action: Str, cues: [Text]) {
+  filter = @filter else panic("no filter was put in")
+  expect cues[0] == filter.name
+  left = @use_tool(@left, action, cues[1])
+  right = @use_tool(@right, action, cues[2])
+
+  held = [@left, @right].filter_map(hand => hand)
+  has_card = held.any(tool => tool is :card(_))
+  expect action == if has_card { "addition" } else { "base" }
+  for at, name in @names {
+    is_lit = if has_card { held.has(:card(name)) } else { not held.has(:paddle(name)) }
+    if is_lit and filter == :soft { @done.paper[at].0 += ticks }
+    if is_lit and filter == :hard { @done.paper[at].1 += ticks }
+  }
+
+  hands = Hands { left, right }
+  exposure = Exposure { filter, action: if has_card { :addition } else { :base }, hands, ticks }
+  @done.steps.push(:expose(exposure))
+}
+
+// A cell may be blank, so it's found by the heading that it's under, as the eye would find it.
+fn cells(headings: Str, line: Str) -> List<Text> {
+  starts = ["Step", "Action", "Filter", "Left hand", "Right hand"].map(
+    heading => headings.find_bytes(heading) else panic("there's no {heading} column")
+  )
+
+  var found = List.filled(starts.size, Text(""))
+  for column, letter in line.char_list() {
+    found[starts.count(start => start <= column) - 1].push_char(letter)
+  }
+
+  found.map(cell => Text(cell.trim()))
+}
+
+// Also expects the card's title and totals to agree with what was done. `wanted` is each region's
+// soft and hard ticks in the recipe.
+pub fn act_out(card: Str, names: [Text], wanted: [(Int, Int)]) -> Performance {
+  [title, step_table, totals_table] = card.split_text("\n\n").list() else {
+    panic("a card has a title and two tables")
+  }
+
+  done = Performance { steps: [], paper: List.filled(names.size, (0, 0)) }
+  var printer = Printer { names, done }, length = 0
+  rows = step_table.lines()
+  for at, line in rows[1..] {
+    row = cells(rows[0], line)
+    [number, digits] = row[0].words().list() else panic("a row begins with two numbers")
+    expect number == "{at + 1}"
+    ticks = Ticks(digits.to_int() else panic("ticks are a number"))
+    length += ticks
+    if row[1] == "pause" {
+      printer.pause(ticks, row[2], row[3], row[4])
+    } else {
+      printer.expose(ticks, row[1], row[2..])
+    }
+  }
+
+  step_count = rows.size - 1
+  expect title == "Cue card: {step_count.with_noun("step")}, {length.with_noun("tick")} in all"
+  totals = totals_table.lines()[1..].map(line => line.words().list().join(" "))
+  expect totals == List.filled_by(names.size, at => {
+    (soft, hard) = printer.done.paper[at]
+    "{names[at]} {wanted[at].0} {soft} {wanted[at].1} {hard}"
+  })
+
+  printer.done
+}
