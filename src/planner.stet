@@ -2,7 +2,10 @@
 
 import ./bases
 import ./recipe { Recipe }
-import ./rules { delivers, has_pauses, is_unhurried, light, light_from_all, prints }
+import ./rules {
+  delivers, has_pauses, has_proper_tools, is_exact, is_performable, is_unhurried, light,
+  light_from_all, prints,
+}
 import ./steps { Exposure, Filter, Hands, Step, Ticks }
 import ./timing { is_workable }
 
@@ -47,6 +50,10 @@ fn with_pauses(recipe: Recipe, exposures: [Exposure]) -> List<Step> {
     is_unhurried(recipe, result)
   }
 
+  claim if every exposure in exposures { has_proper_tools(exposure, recipe.regions.size) } {
+    is_performable(recipe, result)
+  }
+
   claim every region: Int, filter: Filter {
     light(result, region, filter) == light_from_all(exposures, region, filter)
   }
@@ -76,8 +83,9 @@ pub fn plan(recipe: Recipe) -> List<Step> {
 }
 
 // With `plan`'s first claim, this says that no recipe is turned down that any steps could print.
-// It holds because a region that gets any light gets at least one whole step of it.
+// It holds because a region that gets any light gets at least one whole step of it. It asks nothing
+// of the pauses or the tools, so a stricter `prints` can't make it say less.
 pub proof fn refuses_only_the_impossible(recipe: Recipe, steps: [Step]) {
-  require prints(recipe, steps)
+  require is_exact(recipe, steps) and is_unhurried(recipe, steps)
   claim not is_too_brief(recipe)
 }

@@ -2,7 +2,7 @@
 // none of the code that they judge.
 
 import ./recipe { Recipe }
-import ./steps { Exposure, Filter, Step, Ticks }
+import ./steps { Exposure, Filter, Hands, Step, Ticks }
 
 pub spec fn light_from(exposure: Exposure, region: Int, filter: Filter) -> Int {
   has_tool = exposure.hands.left == region or exposure.hands.right == region
@@ -48,14 +48,34 @@ pub spec fn has_pauses(recipe: Recipe, steps: [Step]) -> Bool {
   }
 }
 
-pub spec fn prints(recipe: Recipe, steps: [Step]) -> Bool {
-  is_exact(recipe, steps) and is_unhurried(recipe, steps) and has_pauses(recipe, steps)
+// What legacy/timer.h asks of an exposure: each tool is for a region that exists, two tools are for
+// different regions, and an addition has at least one.
+pub spec fn has_proper_tools(exposure: Exposure, region_count: Int) -> Bool {
+  Hands { left, right } = exposure.hands
+  (if left is some(region) { region < region_count })
+    and (if right is some(region) { region < region_count })
+    and if left == right { left is none and exposure.action == :base }
 }
 
-// The exposures are all through this filter and long enough, and give each region just these ticks.
+pub spec fn is_performable(recipe: Recipe, steps: [Step]) -> Bool {
+  every step in steps {
+    if step is :expose(exposure) { has_proper_tools(exposure, recipe.regions.size) }
+  }
+}
+
+pub spec fn prints(recipe: Recipe, steps: [Step]) -> Bool {
+  is_exact(recipe, steps)
+    and is_unhurried(recipe, steps)
+    and has_pauses(recipe, steps)
+    and is_performable(recipe, steps)
+}
+
+// The exposures are all through this filter, long enough and with proper tools, and give each
+// region just these ticks.
 pub spec fn delivers(exposures: [Exposure], ticks: [Ticks], filter: Filter, minimum: Int) -> Bool {
   (every at, amount in ticks { light_from_all(exposures, at, filter) == amount })
     and every exposure in exposures { exposure.filter == filter and exposure.ticks >= minimum }
+    and every exposure in exposures { has_proper_tools(exposure, ticks.size) }
 }
 
 pub fn total_light(steps: [Step], region: Int, filter: Filter) -> Int {
@@ -71,6 +91,16 @@ pub fn total_light(steps: [Step], region: Int, filter: Filter) -> Int {
   total
 }
 
+fn check_tools(exposure: Exposure, region_count: Size) -> Bool {
+  claim result == has_proper_tools(exposure, region_count)
+
+  match (exposure.hands.left, exposure.hands.right) {
+    (none, none) => exposure.action == :base
+    (some(region), none) | (none, some(region)) => region < region_count
+    (some(left), some(right)) => left != right and max(left, right) < region_count
+  }
+}
+
 // Applies the rules to steps that nothing is proved about, such as those that C returns.
 pub fn check(recipe: Recipe, steps: [Step]) -> Bool {
   claim result == prints(recipe, steps)
@@ -84,6 +114,7 @@ pub fn check(recipe: Recipe, steps: [Step]) -> Bool {
     if step.ticks() < recipe.minimum { return false }
     is_ready = at > 0 and steps[at - 1] is :pause(ticks) and ticks >= recipe.pause
     if step is :expose(_) and not is_ready { return false }
+    if step is :expose(exposure) and not check_tools(exposure, recipe.regions.size) { return false }
   }
 
   true

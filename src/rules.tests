@@ -1,5 +1,8 @@
+import glue
+import ./old_timer { OldTimer }
 import ./recipe { Region }
-import ./steps { Action, Hands }
+import ./steps { Action, Program }
+import ./writer
 
 const street = Recipe {
   minimum: 10,
@@ -56,4 +59,32 @@ test "a pause that's short or missing is caught" {
   var steps = by_hand()
   _ = steps.remove(each(0, 2, 4))
   expect not check(street, steps)
+}
+
+test "tools that make no sense are caught, even where the light comes out right" {
+  var steps = by_hand()
+  steps[5] =
+    lit(:hard, :addition, each(Hands { left: 3, right: 2 }, Hands { left: 2, right: 2 }), 60)
+  expect not check(street, steps)
+  expect not check(street, by_hand() + [:pause(30), lit(:soft, :addition, Hands {}, 10)])
+}
+
+// This is what ties the proved rules to the C code, so that a plan is never refused there.
+test "the old reader accepts just the tools that the rules call proper" {
+  places: List<Size?> = [none, 0, 1, 2, 3]
+  for region_count in 0..=4 {
+    for left in places {
+      for right in places {
+        for action in Action.all {
+          exposure = Exposure { filter: :soft, action, hands: Hands { left, right }, ticks: 1 }
+          program = Program { region_count, steps: [:pause(1), :expose(exposure)] }
+          if check_tools(exposure, region_count) {
+            expect OldTimer.read(writer.pack(program)) == program
+          } else {
+            expect OldTimer.read(writer.pack(program)) fails glue.LibraryError { .. }
+          }
+        }
+      }
+    }
+  }
 }
