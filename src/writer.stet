@@ -1,6 +1,7 @@
 // Packs a program in the layout that legacy/timer.h gives. This replaces the old C writer.
 
 import crc
+import ./layout { holds_header, holds_program, holds_step }
 import ./steps { Action, Filter, Program, Step }
 
 const pause_code: u8 = 0
@@ -21,6 +22,8 @@ fn hand_code(region: Size?) -> u32 {
 }
 
 fn put_step(edit bytes: List<u8>, step: Step) {
+  claim (old bytes).is_prefix_of(bytes) and holds_step(bytes[old bytes.size..], step)
+
   match step {
     :pause(ticks) => {
       bytes.extend([pause_code, no_filter_code])
@@ -38,10 +41,20 @@ fn put_step(edit bytes: List<u8>, step: Step) {
 }
 
 pub fn pack(program: Program) -> List<u8> {
+  claim holds_program(result, program)
+
   var bytes = copy "DKT1".bytes
   bytes.put_le32(u32(program.region_count))
   bytes.put_le32(u32(program.steps.size))
-  for step in program.steps { put_step(edit bytes, step) }
+  for done, step in program.steps {
+    invariant bytes.size == 12 + 14 * done and holds_header(bytes, program)
+    invariant every at in 0..done {
+      holds_step(bytes[12 + 14 * at..26 + 14 * at], program.steps[at])
+    }
+
+    put_step(edit bytes, step)
+  }
+
   bytes.put_le32(crc.crc32(0, bytes))
   bytes
 }
