@@ -5,6 +5,7 @@ import cli
 import io
 import system
 import ./cue_card
+import ./layout { holds_program }
 import ./old_timer { OldTimer }
 import ./planner { TooBrief, Unprintable }
 import ./recipe { Mistake, Recipe }
@@ -32,6 +33,13 @@ type Failure { trouble: Trouble, messages: List<Text> }
 fn failure(trouble: Trouble, message: Str) -> Failure { Failure { trouble, messages: [message] } }
 
 fn read_recipe(path: Path) -> Recipe {
+  claim before io.read_text(source, _) { source == path }
+  claim before recipe.parse(parsed) {
+    any io.read_text(_, _) returned text { text == parsed }
+  }
+
+  claim if succeeds { recipe.parse returned result }
+
   text = io.read_text(path) catch e { fail failure(:bad_input, "{e}") }
   recipe.parse(text) catch Mistake { problem, line } {
     place = if line is some(number) { "line {number}: " } else { "" }
@@ -45,6 +53,16 @@ fn explain(cause: TooBrief, minimum: Int) -> Text {
 }
 
 fn write_program(wanted: Recipe) -> List<u8> {
+  claim fails == planner.is_too_brief(wanted)
+  claim if succeeds {
+    any writer.pack(program) returned bytes {
+      bytes == result
+        and holds_program(bytes, program)
+        and program.region_count == wanted.regions.size
+        and rules.prints(wanted, program.steps)
+    }
+  }
+
   steps = planner.plan(wanted) catch Unprintable { causes } {
     messages = causes.map(cause => explain(cause, wanted.minimum))
     fail Failure { trouble: :unprintable, messages }
@@ -53,9 +71,19 @@ fn write_program(wanted: Recipe) -> List<u8> {
   writer.pack(Program { region_count: wanted.regions.size, steps })
 }
 
-// Nothing is proved about the writer or the C reader, so what passes through them is checked.
+// Nothing is proved about the C reader, so what it returns is checked.
 fn read_back(wanted: Recipe, bytes: [u8]) -> List<Step> {
   claim if succeeds { rules.prints(wanted, result) }
+  claim before OldTimer.read(given) { given == bytes }
+  claim if succeeds {
+    any OldTimer.read(_) returned program { program.steps == result }
+  }
+
+  // It stops a program just when the reader doesn't find the recipe in it.
+  claim succeeds
+    == any OldTimer.read(_) returned program {
+      program.region_count == wanted.regions.size and rules.prints(wanted, program.steps)
+    }
 
   program = OldTimer.read(bytes) catch e {
     fail failure(:misread, "nothing was saved, since the old reader refused the program: {e}")
@@ -69,12 +97,40 @@ fn read_back(wanted: Recipe, bytes: [u8]) -> List<Step> {
 }
 
 fn run(recipe_path: Path, out: Path) {
-  // Only bytes that have been read back and checked are saved, and the card is made from them.
-  claim before io.save(_, saved, _) { read_back(_, saved) returned _ }
+  // There's one recipe, and it's the one that is planned, checked and named on the card.
+  claim read_recipe.calls.size <= 1
+  claim before read_recipe(path) { path == recipe_path }
+  claim before write_program(planned) { read_recipe returned planned }
   claim before read_back(checked, _) { read_recipe returned checked }
+  claim before cue_card.render(named, _) { read_recipe returned named }
+
+  // Only bytes that have been planned, read back and checked are saved. They go to `out`, which
+  // isn't the recipe, and no other file is changed.
+  claim before io.save(_, saved, _) {
+    write_program returned saved and read_back(_, saved) returned _
+  }
+
+  claim before io.save(path, _, _) {
+    path == out and io.is_same_file(recipe_path, out) returned false
+  }
+
+  claim never uses files except [files.read, io.save]
+
+  // The card is made from the steps that were read back. It's all that's printed, and only once
+  // the program is safely saved.
   claim read_back.calls.size <= 1
   claim before cue_card.render(_, shown) { read_back returned shown }
-  claim never uses files except [files.read, io.save]
+  claim before io.write_stdout(text) {
+    any cue_card.render(_, _) returned card { card.bytes == text }
+  }
+
+  claim before io.write_stdout(_) { io.save(durable: true) returned _ }
+  claim never uses Stdout except [io.write_stdout]
+
+  // Success means that both were done.
+  claim if succeeds {
+    io.save returned _ and any cue_card.render(_, _) returned card { io.printed() == card.bytes }
+  }
 
   wanted = read_recipe(recipe_path)
   is_same = io.is_same_file(recipe_path, out) catch e { fail failure(:bad_input, "{e}") }
@@ -91,6 +147,17 @@ fn run(recipe_path: Path, out: Path) {
 }
 
 fn main() -> u8 {
+  claim before run(recipe_path, out) {
+    any cli.read<Options>(_, _, _, _, _) returned options {
+      recipe_path == options.recipe.path() and out == options.out.path()
+    }
+  }
+
+  claim run.calls.size <= 1
+  claim never uses files except [run]
+  claim never uses Stdout except [run, cli.read, cli.report]
+  claim if run called { (result == 0) == (run returned _) }
+
   options = cli.read<Options>("darkroom") catch e { return cli.report(e) }
   run(options.recipe.path(), options.out.path()) catch Failure { trouble, messages } {
     for message in messages { Log.line("darkroom: {system.unquoted_line(message)}") }

@@ -1,4 +1,5 @@
 // These tests run the real main on a simulated machine.
+import glue
 import server/scenarios {
   CommandResult, check_all_or_nothing, read_file, read_file_bytes, run_command, write_file,
 }
@@ -136,4 +137,33 @@ test "a program that the old reader refuses, or reads as other light, is stopped
   other = recipe.parse(each(street.replace("180", "181"), street + "\nregion edge soft 0 hard 0"))
   expect read_back(wanted, write_program(other)) fails Failure { trouble: :misread, .. }
   expect read_back(wanted, write_program(wanted)[1..]) fails Failure { trouble: :misread, .. }
+}
+
+// A reader that has gone wrong. It finds this program in any bytes, or else refuses them.
+type BrokenReader { finds: Program? }
+
+BrokenReader is OldTimer {
+  fn pack(self, _program: Program) -> List<u8> { panic("the old packer isn't used") }
+
+  fn read(self, _bytes: [u8]) -> Program {
+    @finds else fail glue.LibraryError { message: "its checksum is wrong" }
+  }
+}
+
+fn expect_misread(finds: Program?, why: Str) {
+  with OldTimer = BrokenReader { finds } {
+    scenarios.run(main, autostart: false, files: [("street", street), ("out", "the last")], () => {
+      expect run_command("street -o out") == refusal(4, "nothing was saved, since {why}")
+      expect read_file("out") == "the last"
+    })
+  }
+}
+
+test "a program that the reader refuses exits with 4, and isn't saved" with scenarios {
+  expect_misread(none, "the old reader refused the program: its checksum is wrong")
+}
+
+test "a program that the reader gets wrong exits with 4, and isn't saved" with scenarios {
+  unlit = Program { region_count: 3, steps: [] }
+  expect_misread(unlit, "the old reader's steps don't fit the recipe")
 }

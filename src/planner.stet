@@ -14,7 +14,7 @@ pub data TooBrief { region: Text, filter: Filter, ticks: Ticks }
 
 pub data Unprintable { causes: List<TooBrief> }
 
-spec fn is_too_brief(recipe: Recipe) -> Bool {
+pub spec fn is_too_brief(recipe: Recipe) -> Bool {
   any region in recipe.regions {
     0 < region.soft < recipe.minimum or 0 < region.hard < recipe.minimum
   }

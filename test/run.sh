@@ -29,6 +29,13 @@ expect_exit 1 "$PROGRAM" hurried --out program
 expect_text err 'sky wants 40 ticks through the hard filter'
 cmp before program
 
+# The program is still saved if its card can't be printed.
+if [ -w /dev/full ]; then
+  expect_exit 3 sh -c '"$PROGRAM" recipe --out uncarded > /dev/full'
+  expect_text err 'the program was saved, but its cue card is incomplete'
+  cmp program uncarded
+fi
+
 ln -s recipe link
 expect_exit 2 "$PROGRAM" recipe --out link
 expect_text err 'would overwrite the recipe'
