@@ -1,3 +1,4 @@
+import ./every_shading { Shaded, every_shading }
 import ./recipe { Region }
 
 // Describes the steps for these soft exposures, with a minimum of 10 and pauses of 30.
@@ -39,6 +40,17 @@ test "there's no base when three regions want no light" {
   expect outline([0, 0, 0, 50]) == "addition 50 [3]"
 }
 
+test "the base may be a minimum step below a region's ticks, or above them" {
+  expect outline([0, 0, 100, 105]) == "base 90 [0, 1], addition 15 [3], addition 10 [2]"
+  expect outline([0, 25, 30, 35]) == "base 20 [0, 1], base 15 [0, 2], base 10 [0, 3]"
+}
+
+test "of two plans that take as long, the one with less time holding tools wins" {
+  expect outline([100, 120, 120]) == "base 20 [0], base 100 []"
+  expect outline([120, 100, 100]) == "base 100 [], addition 20 [0]"
+  expect outline([0, 50, 50]) == "base 50 [0]"
+}
+
 test "the background sets the base, even if another would be less work" {
   expect outline([100, 120, 120]) == "base 20 [0], base 100 []"
   expect outline([100, 120, 120], background: 0) == "base 100 [], addition 20 [1, 2]"
@@ -46,4 +58,73 @@ test "the background sets the base, even if another would be less work" {
 
 test "the background gets a tool when the rest would take more than two hands to shade" {
   expect outline([120, 20, 20, 20], background: 0) == "base 20 [], addition 100 [0]"
+}
+
+fn soft_recipe(wanted: [Ticks], minimum: Minimum, pause: Ticks, background: Size?) -> Recipe {
+  regions = wanted.map(soft => Region { name: "", soft, hard: 0 })
+  Recipe { minimum, pause, regions, background }
+}
+
+// Every three exposures that are no light, or from a minimum of 3 up to `longest`.
+fn small_prints(longest: Int) -> List<List<Ticks>> {
+  var amounts: List<Ticks> = [0], prints = List<List<Ticks>>()
+  for ticks in 3..=longest { amounts.push(Ticks(ticks)) }
+  for a in amounts {
+    for b in amounts {
+      for c in amounts {
+        if a <= b <= c { prints.push([a, b, c]) }
+      }
+    }
+  }
+
+  prints
+}
+
+// Whether any of these ways to divide the base leaves each region owed nothing, or a whole step.
+fn can_finish(ways: [Shaded], wanted: [Ticks]) -> Bool {
+  ways.any(way => [0, 1, 2].all(region => {
+    owed = wanted[region] - (way.base - way.shade[region])
+    owed == 0 or owed >= 3
+  }))
+}
+
+// The limits in the next two tests are what the search achieves today. Lower them if it improves,
+// and don't raise them.
+test "the background is left alone in most of the small prints where any plan could do so" {
+  shadings = every_shading(longest: 12, minimum: 3).keys()
+  var possible = 0, missed = 0
+  for background_ticks in 3..=12 {
+    // With no tool on it, the background gets all of the base and nothing else.
+    ways = shadings.filter(way => way.base == background_ticks)
+    for others in small_prints(14) {
+      if not can_finish(ways, others) { continue }
+      possible += 1
+      wanted = others + [Ticks(background_ticks)]
+      exposures = arrange(soft_recipe(wanted, 3, 5, background: 3), wanted, :soft)
+      if exposures.any(exposure => exposure.hands.has(3)) { missed += 1 }
+    }
+  }
+
+  expect possible == 4229
+  expect missed <= 630
+}
+
+test "trying every base would seldom give a quicker plan" {
+  var slower = 0, lost_ticks = 0
+  prints = small_prints(20)
+  for wanted in prints {
+    chosen = arrange(soft_recipe(wanted, 3, 5, none), wanted, :soft).sum(step => 5 + step.ticks)
+    var quickest = chosen
+    for base in 0..=26 {
+      exposures = around_base(Ticks(base), wanted, :soft, 3) else continue
+      quickest = min(quickest, exposures.sum(step => 5 + step.ticks))
+    }
+
+    if quickest < chosen { slower += 1 }
+    lost_ticks += chosen - quickest
+  }
+
+  expect prints.size == 1330
+  expect slower <= 24
+  expect lost_ticks <= 44
 }

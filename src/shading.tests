@@ -1,3 +1,5 @@
+import ./every_shading { Shaded, every_shading }
+
 // Returns each step's left hand, right hand and ticks, for a minimum of 10.
 fn turns(base: Ticks, shares: [Ticks]) -> List<(Size?, Size?, Int)>? {
   exposures = try schedule(base, shares, :soft, 10)
@@ -30,4 +32,32 @@ test "with a minimum of one tick, all shading that two hands have time for is ar
   shade = drawn.map(ticks => Int(ticks) % (base + 1))
   exposures = schedule(base, shade.map(ticks => Ticks(base - ticks)), :hard, 1)
   expect (exposures is not none) == (shade.sum() <= 2 * base)
+}
+
+test "the third region is shaded out of turn, if the second would leave a sliver" {
+  expect turns(33, [22, 21, 12]) == [(2, 0, 11), (1, none, 12), (2, none, 10)]
+}
+
+test "a turn stops early if no whole one fits" {
+  expect turns(41, [21, 21, 21]) == [(0, 1, 10), (2, 0, 10), (1, 2, 10), (none, none, 11)]
+}
+
+// The limits here are what the search achieves today. Lower them if it improves, and don't raise
+// them: each miss can put a tool on somebody's background.
+test "little is missed, and few steps are wasted, of all the shading that two hands can do" {
+  var possible = 0, missed = 0, wasted_steps = 0
+  for Shaded { base, shade }, fewest in every_shading(longest: 15, minimum: 3) {
+    possible += 1
+    shares = shade.map(ticks => Ticks(base - ticks))
+    if schedule(Ticks(base), shares, :soft, 3) is some(exposures) {
+      wasted_steps += exposures.size - fewest
+    } else {
+      expect not shade.has(0)  // Nothing is missed if only two regions need shade.
+      missed += 1
+    }
+  }
+
+  expect possible == 3672
+  expect missed <= 138
+  expect wasted_steps <= 282
 }
