@@ -1,6 +1,7 @@
 // Chooses the base exposure that the regions share through one filter.
 
 import ./additions
+import ./preference { disturbs, holding_time, is_no_worse, running_time }
 import ./recipe { Minimum, Recipe }
 import ./rules { delivers }
 import ./shading
@@ -21,7 +22,17 @@ fn around_base(base: Ticks, wanted: [Ticks], filter: Filter, minimum: Minimum) -
 }
 
 // A base is worth trying if it suits a region as it is, or with the shortest shading or addition.
+spec fn is_worth_trying(base: Int, wanted: [Ticks], minimum: Int) -> Bool {
+  any ticks in wanted {
+    base == ticks or base == ticks - minimum or base == ticks + minimum
+  }
+}
+
 fn candidates(wanted: [Ticks], minimum: Minimum) -> List<Ticks> {
+  claim every base: Ticks {
+    if is_worth_trying(base, wanted, minimum) { result.has(base) }
+  }
+
   var bases = Set<Ticks>()
   for ticks in wanted {
     for nearby in [ticks, ticks - minimum, ticks + minimum] {
@@ -38,6 +49,10 @@ data Effort { disturbs_background: Bool, running_ticks: Int, tool_ticks: Int }
 Effort is Ordered
 
 fn effort(recipe: Recipe, exposures: [Exposure]) -> Effort {
+  claim result.disturbs_background == disturbs(recipe, exposures)
+  claim result.running_ticks == running_time(recipe, exposures)
+  claim result.tool_ticks == holding_time(exposures)
+
   Effort {
     disturbs_background: recipe.background is some(region)
       and exposures.any(exposure => exposure.hands.has(region)),
@@ -49,10 +64,24 @@ fn effort(recipe: Recipe, exposures: [Exposure]) -> Effort {
 pub fn arrange(recipe: Recipe, wanted: [Ticks], filter: Filter) -> List<Exposure> {
   require wanted.all(ticks => is_workable(ticks, recipe.minimum))
   claim delivers(result, wanted, filter, recipe.minimum)
+  claim is_no_worse(recipe, result, additions.schedule(wanted, filter, recipe.minimum))
+  claim every base: Ticks {
+    if is_worth_trying(base, wanted, recipe.minimum)
+        and around_base(base, wanted, filter, recipe.minimum) returns some(other) {
+      is_no_worse(recipe, result, other)
+    }
+  }
 
   // Additions with no base always work, so there's an answer even if no base does.
   var best = additions.schedule(wanted, filter, recipe.minimum)
-  for base in candidates(wanted, recipe.minimum) {
+  bases = candidates(wanted, recipe.minimum)
+  for at, base in bases {
+    invariant every tried in bases[..at] {
+      if around_base(tried, wanted, filter, recipe.minimum) returns some(other) {
+        is_no_worse(recipe, best, other)
+      }
+    }
+
     exposures = around_base(base, wanted, filter, recipe.minimum) else continue
     if effort(recipe, exposures) < effort(recipe, best) { best = exposures }
   }

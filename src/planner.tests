@@ -98,6 +98,13 @@ test "a pause is lengthened to the minimum" {
   expect plan(recipe_of([(50, 0)], pause: 3))[0] == :pause(10)
 }
 
+test "the background is left alone through both filters" {
+  var recipe = recipe_of([(100, 50), (120, 70), (120, 70)])
+  expect plan(recipe).count(step => step is :expose(exposure) and exposure.hands.has(0)) == 2
+  recipe.background = 0
+  expect plan(recipe).count(step => step is :expose(exposure) and exposure.hands.has(0)) == 0
+}
+
 test "soft comes before hard, and each filter's additions follow its base" (
   drawn: List<(u8?, u8?)>,
 ) {
