@@ -21,9 +21,12 @@ fn next_addition(owed: [Ticks], filter: Filter, minimum: Minimum) -> Exposure? {
 pub fn schedule(extra: [Ticks], filter: Filter, minimum: Minimum) -> List<Exposure> {
   require extra.all(ticks => is_workable(ticks, minimum))
   claim delivers(result, extra, filter, minimum)
+  claim never panics
+  claim terminates
 
   var exposures = List<Exposure>(), owed = copy extra
   loop {
+    decreases owed.sum()
     invariant every region, ticks in owed {
       is_workable(ticks, minimum)
         and light_from_all(exposures, region, filter) + ticks == extra[region]

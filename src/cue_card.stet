@@ -2,7 +2,7 @@
 
 import unicode
 import ./recipe { Recipe }
-import ./rules { total_light }
+import ./rules { is_performable, total_light }
 import ./steps { Action, Exposure, Step }
 
 // A tool is either the paddle that shades a region, or the card that lets light onto it.
@@ -60,6 +60,9 @@ fn pause_cues(recipe: Recipe, last: Exposure?, next: Exposure) -> List<Text> {
 }
 
 fn step_table(recipe: Recipe, steps: [Step]) -> Text {
+  proved require is_performable(recipe, steps)
+  claim never panics
+
   var rows: List<List<Text>> = [["Step", "Ticks", "Action", "Filter", "Left hand", "Right hand"]]
   var last: Exposure? = none
   for at, step in steps {
@@ -93,6 +96,12 @@ fn totals_table(recipe: Recipe, steps: [Step]) -> Text {
 }
 
 pub fn render(recipe: Recipe, steps: [Step]) -> Text {
+  proved require is_performable(recipe, steps)
+
+  // A total can only overflow with billions of steps.
+  claim never panics except [prelude.Slice.sum, total_light]
+  claim terminates
+
   length = steps.sum(step => Int(step.ticks()))
   title = "Cue card: {steps.size.with_noun("step")}, {length.with_noun("tick")} in all\n"
   [title, step_table(recipe, steps), totals_table(recipe, steps)].join("\n")

@@ -74,12 +74,27 @@ fn plan_filter(recipe: Recipe, filter: Filter) -> List<Exposure> {
 }
 
 pub fn plan(recipe: Recipe) -> List<Step> {
+  // A total can only overflow with hundreds of millions of regions.
+  claim never panics except [prelude.Slice.sum]
+  claim terminates
   claim fails == is_too_brief(recipe)
   claim if succeeds { prints(recipe, result) }
 
   causes = find_too_brief(recipe)
   if not causes.is_empty() { fail Unprintable { causes } }
-  with_pauses(recipe, plan_filter(recipe, :soft) + plan_filter(recipe, :hard))
+  soft = plan_filter(recipe, :soft)
+  hard = plan_filter(recipe, :hard)
+
+  // Neither filter's exposures add to the other's totals.
+  prove every at, region in recipe.regions {
+    light_from_all(soft, at, :soft) == region.soft and light_from_all(hard, at, :soft) == 0
+  }
+
+  prove every at, region in recipe.regions {
+    light_from_all(hard, at, :hard) == region.hard and light_from_all(soft, at, :hard) == 0
+  }
+
+  with_pauses(recipe, soft + hard)
 }
 
 // With `plan`'s first claim, this says that no recipe is turned down that any steps could print.

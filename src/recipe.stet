@@ -97,6 +97,9 @@ fn Partial.add_line(edit self, line: Str) {
 }
 
 pub fn parse(text: Str) -> Recipe {
+  claim never panics
+  claim terminates
+
   var partial = Partial {}
 
   // Some editors begin a file with a byte-order mark.

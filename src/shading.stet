@@ -17,11 +17,23 @@ type Turn { hands: Hands, ticks: Ticks, is_whole: Bool }
 // How long the hands could stay like this before the region has had all its shade, or all its
 // light.
 fn Left.limit(self, region: Size, hands: Hands) -> Ticks {
+  proved require region < @shade.size and @shade[region] <= @ticks
+
   if hands.has(region) { @shade[region] } else { @ticks - @shade[region] }
+}
+
+// The turn is long enough, and gives no region more shade or more light than it has left.
+spec fn Left.has_room_for(self, turn: Turn, minimum: Int) -> Bool {
+  minimum <= turn.ticks <= @ticks and every region, shade in @shade {
+    turn.ticks <= if turn.hands.has(region) { shade } else { @ticks - shade }
+  }
 }
 
 // The longest turn with these hands, if it leaves no more shading than two hands have time for.
 fn Left.turn(self, hands: Hands, minimum: Minimum) -> Turn? {
+  proved require @shade.all(shade => shade <= @ticks)
+  claim if result is some(turn) { turn.hands == hands and @has_room_for(turn, minimum) }
+
   var limits: List<Ticks> = List.filled_by(@shade.size, region => @limit(region, hands))
   limits.push(@ticks)
   ticks = try longest_cut(limits, minimum)
@@ -35,6 +47,13 @@ fn Left.turn(self, hands: Hands, minimum: Minimum) -> Turn? {
 // The region that needs the most shade is always in hand. A whole turn is preferred, since one that
 // stops early tends to cost an extra step.
 fn Left.next_turn(self, minimum: Minimum) -> Turn? {
+  proved require @shade.all(shade => shade <= @ticks)
+  claim if result is some(turn) { @has_room_for(turn, minimum) }
+  claim if result is some(Turn { hands, .. }) {
+    (if hands.left is some(region) { region < @shade.size })
+      and (if hands.right is some(region) { region < @shade.size and hands.left != region })
+  }
+
   first = most_owed(@shade, Hands {})
   alone = Hands { left: first }
   with_second = Hands { left: first, right: most_owed(@shade, alone) }
@@ -54,6 +73,8 @@ fn Left.next_turn(self, minimum: Minimum) -> Turn? {
 pub fn schedule(base: Ticks, shares: [Ticks], filter: Filter, minimum: Minimum) -> List<Exposure>? {
   require shares.all(share => share <= base)
   claim if result is some(exposures) { delivers(exposures, shares, filter, minimum) }
+  claim never panics except [prelude.Slice.sum]
+  claim terminates
 
   var exposures = List<Exposure>()
   var left = Left { ticks: base, shade: shares.map(share => Ticks(base - share)) }
