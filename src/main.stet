@@ -157,6 +157,7 @@ fn main() -> u8 {
   claim never uses files except [run]
   claim never uses Stdout except [run, cli.read, cli.report]
   claim if run called { (result == 0) == (run returned _) }
+  claim if run called { (result == 1) == (planner.plan failed _) }
 
   options = cli.read<Options>("darkroom") catch e { return cli.report(e) }
   run(options.recipe.path(), options.out.path()) catch Failure { trouble, messages } {

@@ -20,8 +20,20 @@ pub spec fn is_too_brief(recipe: Recipe) -> Bool {
   }
 }
 
+// These are just the exposures that are in the way, as the recipe gives them.
+spec fn are_the_causes(recipe: Recipe, causes: [TooBrief]) -> Bool {
+  every cause: TooBrief {
+    causes.has(cause)
+      == (0 < cause.ticks < recipe.minimum and any region in recipe.regions {
+        region.name == cause.region
+          and cause.ticks == if cause.filter == :soft { region.soft } else { region.hard }
+      })
+  }
+}
+
 fn find_too_brief(recipe: Recipe) -> List<TooBrief> {
   claim result.is_empty() == not is_too_brief(recipe)
+  claim are_the_causes(recipe, result)
 
   var causes = List<TooBrief>()
   for region in recipe.regions {
@@ -78,6 +90,7 @@ pub fn plan(recipe: Recipe) -> List<Step> {
   claim never panics except [prelude.Slice.sum]
   claim terminates
   claim fails == is_too_brief(recipe)
+  claim if fails Unprintable { causes } { are_the_causes(recipe, causes) }
   claim if succeeds { prints(recipe, result) }
 
   causes = find_too_brief(recipe)
