@@ -3,8 +3,8 @@
 import ./bases
 import ./recipe { Recipe }
 import ./rules {
-  delivers, has_pauses, has_proper_tools, is_exact, is_performable, is_unhurried, light,
-  light_from_all, prints,
+  delivers, has_no_long_pause, has_pauses, has_steady_hands, has_proper_tools, is_exact,
+  is_performable, is_unhurried, light, light_from_all, prints,
 }
 import ./steps { Exposure, Filter, Hands, Step, Ticks }
 import ./timing { is_workable }
@@ -57,13 +57,13 @@ fn following(hands: Hands, last: Hands) -> Hands {
 
 // Even the first exposure has a pause, since both hands may be needed after starting the timer.
 fn with_pauses(recipe: Recipe, exposures: [Exposure]) -> List<Step> {
-  claim has_pauses(recipe, result)
+  claim has_pauses(recipe, result) and has_no_long_pause(recipe, result)
   claim if exposures.all(exposure => exposure.ticks >= recipe.minimum) {
     is_unhurried(recipe, result)
   }
 
   claim if every exposure in exposures { has_proper_tools(exposure, recipe.regions.size) } {
-    is_performable(recipe, result)
+    is_performable(recipe, result) and has_steady_hands(result)
   }
 
   claim every region: Int, filter: Filter {
@@ -92,6 +92,9 @@ pub fn plan(recipe: Recipe) -> List<Step> {
   claim fails == is_too_brief(recipe)
   claim if fails Unprintable { causes } { are_the_causes(recipe, causes) }
   claim if succeeds { prints(recipe, result) }
+  claim if succeeds {
+    has_no_long_pause(recipe, result) and has_steady_hands(result)
+  }
 
   causes = find_too_brief(recipe)
   if not causes.is_empty() { fail Unprintable { causes } }

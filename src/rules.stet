@@ -48,6 +48,23 @@ pub spec fn has_pauses(recipe: Recipe, steps: [Step]) -> Bool {
   }
 }
 
+// Nobody waits in the dark for longer than they asked to, unless that's under the minimum.
+pub spec fn has_no_long_pause(recipe: Recipe, steps: [Step]) -> Bool {
+  every step in steps {
+    if step is :pause(ticks) { ticks <= recipe.pause or ticks <= recipe.minimum }
+  }
+}
+
+// No tool has to pass from one hand to the other during a pause.
+pub spec fn has_steady_hands(steps: [Step]) -> Bool {
+  every at in 2..steps.size {
+    if steps[at - 2] is :expose(last) and steps[at] is :expose(next) {
+      (next.hands.left is none or next.hands.left != last.hands.right)
+        and (next.hands.right is none or next.hands.right != last.hands.left)
+    }
+  }
+}
+
 // What legacy/timer.h asks of an exposure: each tool is for a region that exists, two tools are for
 // different regions, and an addition has at least one.
 pub spec fn has_proper_tools(exposure: Exposure, region_count: Int) -> Bool {
