@@ -101,9 +101,37 @@ test "a recipe that can't be arranged exits with 1, and changes nothing" with sc
   })
 }
 
+test "every exposure that's too brief is reported, and no other" (drawn: Distances) with scenarios {
+  var text = "minimum 10\npause 30\nregion edge soft 9 hard 10\n", causes = List<Text>()
+  causes.push("edge wants 9 ticks through the soft")
+  for at, (soft, hard) in drawn {
+    text.add("region {names[at]}")
+    for (filter, ticks) in [("soft", (soft else 0) % 12), ("hard", (hard else 0) % 12)] {
+      text.add(" {filter} {ticks}")
+      if ticks is 1..=9 {
+        causes.push("{names[at]} wants {Int(ticks).with_noun("tick")} through the {filter}")
+      }
+    }
+
+    text.add("\n")
+  }
+
+  lines = causes.map(
+    cause => "darkroom: can't be arranged: {cause} filter, but no step may be shorter than 10\n"
+  )
+  with_tool(() => {
+    write_file("x", text)
+    expect run_command("x -o out") == CommandResult { exit_code: 1, stderr: lines.join("") }
+    expect read_file("out") == "the last program"
+  })
+}
+
 test "a recipe that can't be read or has a mistake exits with 2" with scenarios {
   with_tool(() => {
     expect run_command("x -o out") == refusal(2, "\"x\": no such file or folder")
+
+    write_file("x", concat([street, "\nregion ", [0xe9], " soft 10 hard 10"]))  // é in Latin-1
+    expect run_command("x -o out") == refusal(2, "\"x\": it isn't UTF-8 text")
 
     write_file("x", "pause 30\nminimum 0")
     expect run_command("x -o out") == refusal(2, "line 2: the minimum has to be at least 1 tick")
@@ -111,6 +139,7 @@ test "a recipe that can't be read or has a mistake exits with 2" with scenarios 
     write_file("x", "pause 30\nminimum 1")
     expect run_command("x -o out")
       == refusal(2, "there's no line such as `region sky soft 180 hard 40`")
+    expect read_file("out") == "the last program"
   })
 }
 

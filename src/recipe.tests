@@ -37,6 +37,29 @@ test "a recipe that's written out reads back the same" (
   expect parse(text) == Recipe { minimum, pause, regions }
 }
 
+// The line that's drawn to go before a region's own.
+type Filler = nothing | blank | comment
+
+test "the background is the region that says so, wherever it and the settings stand" (
+  drawn: List<(Ticks, Ticks, Filler)>,
+  background: u8,
+  settings_at: u8,
+) {
+  if drawn.is_empty() { return }
+  position = Size(background % drawn.size)
+  var text = "", regions = List<Region>()
+  for at, (soft, hard, filler) in drawn {
+    if at == settings_at % drawn.size { text.add("pause 0\nminimum 7\n") }
+    if filler == :blank { text.add(" \n") }
+    if filler == :comment { text.add("# background old soft 1 hard 1  # too flat\n") }
+    keyword = if at == position { "background" } else { "region" }
+    text.add("{keyword} part {at} soft {soft} hard {hard}\n")
+    regions.push(Region { name: "part {at}", soft, hard })
+  }
+
+  expect parse(text) == Recipe { minimum: 7, pause: 0, regions, background: position }
+}
+
 // Adds a line to a good recipe, and returns what's wrong with it.
 fn problem_with(line: Str) -> Problem? {
   _ = parse("minimum 10\npause 30\nregion été soft 10 hard 10\n{line}") catch mistake {
@@ -53,6 +76,24 @@ test "a mistake is reported with its line" {
   expect problem_with(each("minimum 10", "pause 5")) == :repeated
   expect problem_with("region ÉTÉ soft 1 hard 1") == :repeated_name
   expect problem_with("region a\u{1b}[2J soft 1 hard 1") == :unsafe_name
+}
+
+test "blank lines and comments count toward a mistake's line, and only the first is reported" {
+  expect parse("\n# notes\n \r\nsky\nminimum 0") fails Mistake { problem: :unknown_line, line: 4 }
+}
+
+test "a pause of 0, or a background that comes first, can't be set again either" {
+  expect parse("pause 0\npause 5") fails Mistake { problem: :repeated, line: 2 }
+  expect parse("background a soft 1 hard 1\nbackground b soft 1 hard 1") fails Mistake {
+    problem: :repeated,
+    line: 2,
+  }
+}
+
+test "names that would look the same on the card, or scramble it, are refused" {
+  expect problem_with("region e\u{301}te\u{301} soft 1 hard 1") == :repeated_name
+  expect problem_with("region a{each("\u{7f}", "\u{9b}", "\u{202e}")} soft 1 hard 1")
+    == :unsafe_name
 }
 
 test "a region needs a name and both exposures, in order" {
