@@ -78,10 +78,27 @@ test "the reader refuses a step that makes no sense" {
   expect complaint(13, 1) == "a pause has a tool or a filter"
   expect complaint(14, 0) == "a step has no ticks"
   expect complaint(18, 1) == "a pause has a tool or a filter"
-  expect complaint(27, 0) == "a step has an unknown filter"
+  expect complaint(22, 1) == "a pause has a tool or a filter"
+  expect complaint(27, each(0, 3)) == "a step has an unknown filter"
   expect complaint(32, 4) == "a step has an unknown region"
   expect complaint(32, 3) == "a step has two tools for one region"
   expect complaint(50, 0) == "an addition has no tool"
+}
+
+test "the reader refuses a wrong header, even under a good checksum" {
+  expect complaint(each(0..4), '2') == "it isn't a timer program"
+  expect complaint(8, each(0, 2, 4)) == "its size doesn't match its number of steps"
+
+  // 14 times this count, 0x8000_0003, is the right size if it's worked out in 32 bits.
+  expect complaint(11, 0x80) == "its size doesn't match its number of steps"
+}
+
+test "a region's number keeps all of its 32 bits, in either hand" {
+  hands =
+    each(Hands { left: 0xffff_fffe, right: 0x1_0000 }, Hands { left: 0x1_0000, right: 0xffff_fffe })
+  exposure = Exposure { filter: :soft, action: :base, hands, ticks: 10 }
+  program = Program { region_count: 0xffff_ffff, steps: [:expose(exposure)] }
+  expect OldTimer.read(OldTimer.pack(program)) == program
 }
 
 test "the packer refuses a region that the program doesn't have" {
