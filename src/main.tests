@@ -1,7 +1,8 @@
 // These tests run the real main on a simulated machine.
 import glue
 import server/scenarios {
-  CommandResult, check_all_or_nothing, read_file, read_file_bytes, run_command, write_file,
+  CommandResult, check_all_or_nothing, check_concurrent, read_file, read_file_bytes, run_command,
+  write_file,
 }
 import ./printer { act_out }
 
@@ -159,6 +160,13 @@ test "no card is printed for a program that couldn't be saved" with scenarios {
 
 test "whatever fails, the file holds the old program or the new one" with scenarios {
   with_tool(() => check_all_or_nothing("street -o out"))
+}
+
+test "two runs that save to one file leave one whole program" with scenarios {
+  with_tool(() => {
+    write_file("x", "minimum 5\npause 5\nregion wall soft 50 hard 0")
+    check_concurrent("street -o out", "x -o out")
+  })
 }
 
 test "a program that the old reader refuses, or reads as other light, is stopped" {
