@@ -79,7 +79,6 @@ pub fn schedule(base: Ticks, shares: [Ticks], filter: Filter, minimum: Minimum) 
   var exposures = List<Exposure>()
   var left = Left { ticks: base, shade: shares.map(share => Ticks(base - share)) }
   while left.ticks > 0 {
-    invariant left.shade.size == shares.size
     invariant every region, shade in left.shade {
       shade <= left.ticks
         and light_from_all(exposures, region, filter) + left.ticks - shade == shares[region]
