@@ -154,6 +154,7 @@ fn main() -> u8 {
   }
 
   claim run.calls.size <= 1
+  claim cli.read<Options> failed _ or run called
   claim never uses files except [run]
   claim never uses Stdout except [run, cli.read, cli.report]
   claim if run called { (result == 0) == (run returned _) }
