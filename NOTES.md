@@ -11,6 +11,10 @@
 - **May a recipe forbid tools on a region?** Taken as no. `background` is a preference. If the
   planner finds no way to leave it alone, the cue card calls for a tool there, and the recipe isn't
   refused. The search for shading is greedy, so it can miss a way that's a tight fit.
+- **Should a region be shaded for longer than it needs, to spare the background?** Taken as no: each
+  takes as much of the base as it can. So with a minimum of 10, a background of 38 and regions of 14
+  and 32, the background gets a tool. Shading both regions for 24 ticks, and then adding 18 to the
+  second, would have left it alone.
 - **Is a pause a step?** Taken as yes, so a pause is never shorter than the minimum either.
 
 ## Rules that must always hold

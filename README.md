@@ -57,21 +57,57 @@ the `background`, which the planner tries to keep tools off. The cue card goes t
 | 4 | The old reader didn't find the recipe's light in the program, which is a bug. It isn't saved. |
 
 ## How sure it is
-**Proved,** of every plan that the planner returns:
+### Proved
+**Of the plan,** for any recipe once it has been read (src/rules.stet has the terms):
 - Each region gets exactly its ticks through each filter.
-- No step is shorter than the minimum, and each exposure follows a pause as long as you asked for.
-- The planner refuses a recipe only if no steps at all could print it. That's when some exposure is
-  above 0 and under the minimum.
+- No step is shorter than the minimum. Each exposure follows a pause that's as long as you asked
+  for, or as the minimum if that's longer, and no pause is longer than that.
+- Each tool is for a region that exists, two tools are for different regions, and an addition has
+  at least one. No tool changes hands across a pause. No step can have more than two tools, since
+  neither its type nor the format has a place for a third.
+- A recipe is refused only if no steps at all could print it, which is when some exposure is above 0
+  and under the minimum. The planner lists just those exposures, unaltered, and the exit code is 1.
 
-No step can have more than two tools, since neither its type nor the format has a place for a third.
+**Of the search for a base:** it tries additions alone, and as a base each region's ticks and a
+minimum step above and below those. Of the plans that it finds, it returns the best, by the order in
+NOTES.md. It can miss a plan that a base has. How often, and that the planner passes it the recipe's
+background and uses its answer, are only tested.
 
-**Checked on every run.** Nothing is proved about packing the bytes, or about the C code. So the old
-reader reads the bytes back, and its steps are checked for the first two rules above. It's proved
-that this check is right, that no other bytes are saved, and that the card is made from those steps.
+**Of the bytes:** they hold the plan's steps as legacy/timer.h lays them out. src/layout.stet is
+that layout, written out by hand.
 
-**Only tested:** reading the recipe, the C module, that the new writer gives the old one's bytes,
-the card's wording and layout, the order of the steps, the choice of base, that a failed save leaves
-the last program whole, and that planning finishes without a crash.
+**Of the command:**
+- The recipe that's planned, checked and named on the card is the one parsed from RECIPE.
+- Only the plan's bytes are saved, only to `--out`, and only once they've passed the check below and
+  `--out` has been found not to be the recipe. No other file is changed, so a refusal changes none.
+- The card is made from the steps that the old reader found in those bytes. It's printed only after
+  the save, and nothing else goes to standard output, apart from `--help`.
+- Given a good command line, it exits with 0 only if the program was saved and the whole card was
+  printed.
+
+**Of crashes:** parsing, planning and making the card always finish, and don't panic unless a 64-bit
+total overflows, which takes hundreds of millions of regions. The proofs don't cover running out of
+memory or time, or a crash anywhere else.
+
+### Checked on every run
+Nothing is proved about the C code. So the steps that the old reader returns are checked for exact
+light, the minimum, a long enough pause before each exposure, and tools that make sense. It's proved
+that this check passes just the steps that keep those rules. The writer also checks, as it runs,
+that its counts fit in 32 bits.
+
+### Only tested
+- **Parsing,** that is, that the recipe which is read is the one that you wrote.
+- **The card's words, totals and layout.** A simulated printer who has only the card acts it out,
+  for every change between two exposures of three regions, and for drawn recipes through the whole
+  command. That has to give the saved steps and the recipe's light.
+- **The C module:** that it reads timer.h's layout, accepts just the tools that a plan may have, and
+  packs the same bytes as the new writer. So it's only tested that a good recipe never exits with 4.
+- **How much the search misses.** Small prints are compared with an exhaustive search, and the tests
+  fail if it does worse than today. It misses 138 of 3,672 possible shadings, and puts a tool on the
+  background in 630 of 4,229 prints that needn't have one. Those prints are all cramped, with a base
+  of at most four minimum steps.
+- That soft comes before hard and a base before its additions, the wording of messages, exit codes
+  2 to 4, and that a failed save, or two at once, leaves one whole program.
 
 A plan is the quickest of those that are tried, and may not be the quickest there is. A hundred
 regions take under a tenth of a second. A thousand took up to 13 seconds, and two thousand up to 90.
