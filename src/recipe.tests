@@ -125,3 +125,8 @@ test "one region may be the background" {
   expect parse(text + "\nbackground c soft 1 hard 1") fails Mistake { problem: :repeated, line: 5 }
   expect problem_with("background été soft 1 hard 1") == :repeated_name
 }
+
+test "a comment that ends with a lone CR doesn't swallow the next region" {
+  text = "minimum 10\npause 30\nregion face soft 100 hard 40 # lighter\rregion sky soft 180 hard 40"
+  expect parse(text).regions.map(region => region.name) == ["face", "sky"]
+}
