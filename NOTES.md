@@ -35,6 +35,7 @@
 - `minimum` and `pause` are both required, once each and in any order, with at least one region.
 - Ticks are whole numbers up to 4,294,967,295, the most that a step holds. The minimum is at least 1.
 - A recipe is UTF-8, and `#` begins a comment. Only its first mistake is reported.
+- A line ends at LF, CR LF or CR, or at any of Unicode's other line breaks.
 - A name may have several words, but no control characters. Names that differ only in case clash.
 - The program replaces any file at `--out`, unless that's the recipe. The card is printed after it's
   saved, and not at all if the save fails.

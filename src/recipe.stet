@@ -96,14 +96,20 @@ fn Partial.add_line(edit self, line: Str) {
   }
 }
 
+// An editor may start a new line at any of these, though `Str.lines` doesn't. If one were missed, a
+// comment would run on into the next line.
+fn is_line_break(c: Char) -> Bool {
+  c is '\r' | '\u{b}' | '\u{c}' | '\u{85}' | '\u{2028}' | '\u{2029}'
+}
+
 pub fn parse(text: Str) -> Recipe {
   claim never panics
   claim terminates
 
+  // `lines` also drops the byte-order mark that some editors begin a file with.
+  lines = text.lines().flat_map(line => unicode.split_where(line, is_line_break))
   var partial = Partial {}
-
-  // Some editors begin a file with a byte-order mark.
-  for index, line in text.trim_prefix("\u{feff}").lines() {
+  for index, line in lines {
     partial.add_line(line) catch problem { fail Mistake { problem, line: index + 1 } }
   }
 
