@@ -158,3 +158,7 @@ test "every line is read and counted, however each one ends" (
   expect parse(text) == Recipe { minimum: 10, pause: 30, regions }
   expect parse(text + "sky") fails Mistake { problem: :unknown_line, line: drawn.size + 3 }
 }
+
+test "two regions on one line aren't taken for one with a long name" {
+  expect problem_with("region face soft 100 hard 40 region sky soft 180 hard 40") is not none
+}
