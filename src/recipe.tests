@@ -162,3 +162,41 @@ test "every line is read and counted, however each one ends" (
 test "two regions on one line aren't taken for one with a long name" {
   expect problem_with("region face soft 100 hard 40 region sky soft 180 hard 40") is not none
 }
+
+// What may be left between two lines that were joined by accident.
+table Joint | chars: Str {
+  nothing   | ""
+  space     | " "
+  tab       | "\t"
+  comma     | ", "
+}
+
+test "lines that have run together are a mistake, so that no number is passed over" (
+  first: (Ticks, Ticks),
+  second: (Ticks, Ticks),
+  joint: Joint,
+) {
+  lines = [
+    "minimum 10",
+    "pause 30",
+    "background wall soft {first.0} hard {first.1}",
+    "region sky soft {second.0} hard {second.1}",
+    "region soft light 2 soft {second.1} hard {first.0}",
+  ]
+  for line in lines {
+    for next in lines {
+      expect parse("{line}{joint.chars}{next}") fails Mistake { line: 1, .. }
+    }
+  }
+}
+
+test "a region that gives a filter's ticks twice is a mistake" (ticks: Ticks, filter: Filter) {
+  extra = "{filter.name} {ticks}"
+  line = each(
+    "region {extra} sky soft 1 hard 2",
+    "region sky {extra} soft 1 hard 2",
+    "region sky soft 1 {extra} hard 2",
+    "region sky soft 1 hard 2 {extra}",
+  )
+  expect problem_with(line) is not none
+}
