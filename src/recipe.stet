@@ -28,6 +28,7 @@ pub table Problem | message: Str {
   unknown_line    | "a line has to begin with minimum, pause, region or background"
   bad_setting     | "expected one number of ticks, as in `minimum 10` or `pause 30`"
   bad_region      | "expected a name and two exposures, as in `region sky soft 180 hard 40`"
+  extra_exposure  | "a line has room for one region, with one soft and one hard exposure"
   bad_ticks       | "ticks have to be a whole number from 0 to 4294967295"
   zero_minimum    | "the minimum has to be at least 1 tick"
   repeated        | "an earlier line has already set this"
@@ -60,10 +61,23 @@ fn parse_setting(words: [Str]) -> Ticks {
   parse_ticks(word)
 }
 
+// Whether these words include ticks for a filter, such as `soft 180`.
+fn has_exposure(words: [Str]) -> Bool {
+  for at in 1..words.size {
+    if words[at - 1] is "soft" | "hard" and words[at].bytes.all(c => c.is_digit()) { return true }
+  }
+
+  false
+}
+
 fn parse_region(words: [Str]) -> Region {
   if words.size < 5 { fail Problem.bad_region }
   ["soft", soft, "hard", hard] = words.last_items(4) else fail Problem.bad_region
-  name = words[..words.size - 4].join(" ")
+
+  // The name is all the rest, so it would hide an exposure that's left over, or a whole region.
+  name_words = words[..words.size - 4]
+  if has_exposure(name_words) { fail Problem.extra_exposure }
+  name = name_words.join(" ")
   if name.chars.any(c => c.is_unsafe_to_print()) { fail Problem.unsafe_name }
   Region { name, soft: parse_ticks(soft), hard: parse_ticks(hard) }
 }

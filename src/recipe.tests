@@ -160,7 +160,7 @@ test "every line is read and counted, however each one ends" (
 }
 
 test "two regions on one line aren't taken for one with a long name" {
-  expect problem_with("region face soft 100 hard 40 region sky soft 180 hard 40") is not none
+  expect problem_with("region face soft 100 hard 40 region sky soft 180 hard 40") == :extra_exposure
 }
 
 // What may be left between two lines that were joined by accident.
@@ -199,4 +199,9 @@ test "a region that gives a filter's ticks twice is a mistake" (ticks: Ticks, fi
     "region sky soft 1 hard 2 {extra}",
   )
   expect problem_with(line) is not none
+}
+
+test "a name may have a filter's name in it, or a number" {
+  name = each("soft", "2 hard", "hard edge 2", "hard 90° corner", "shadow region")
+  expect problem_with("region {name} soft 1 hard 2") is none
 }
