@@ -205,3 +205,8 @@ test "a name may have a filter's name in it, or a number" {
   name = each("soft", "2 hard", "hard edge 2", "hard 90° corner", "shadow region")
   expect problem_with("region {name} soft 1 hard 2") is none
 }
+
+test "a zero-width space isn't a name, and doesn't make a new one" {
+  expect problem_with("region été\u{200b} soft 1 hard 1") == :repeated_name
+  expect problem_with("region \u{200b} soft 1 hard 1") == :bad_region
+}
