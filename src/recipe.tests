@@ -210,3 +210,18 @@ test "a zero-width space isn't a name, and doesn't make a new one" {
   expect problem_with("region été\u{200b} soft 1 hard 1") == :repeated_name
   expect problem_with("region \u{200b} soft 1 hard 1") == :bad_region
 }
+
+test "no invisible character makes a name, or tells two apart, wherever it stands" {
+  for code in 0..=0x10ffff {
+    unseen = Char.of(u32(code)) else continue
+    if not unicode.is_default_ignorable(unseen) { continue }
+    for name in ["{unseen}été", "é{unseen}té", "été {unseen}", "{unseen}", "{unseen} {unseen}"] {
+      expect problem_with("region {name} soft 1 hard 1") is not none
+    }
+  }
+}
+
+test "a name keeps the invisible characters that its script or its emoji needs" {
+  name = each("نیم\u{200c}رخ", "sun ☀\u{fe0f}")
+  expect parse("minimum 1\npause 1\nregion {name} soft 1 hard 1").regions[0].name == name
+}
