@@ -36,7 +36,8 @@
 - Ticks are whole numbers up to 4,294,967,295, the most that a step holds. The minimum is at least 1.
 - A recipe is UTF-8, and `#` begins a comment. Only its first mistake is reported.
 - A line ends at LF, CR LF or CR, or at any of Unicode's other line breaks.
-- A name may have several words, but no control characters. Names that differ only in case clash.
+- A name may have several words, but no control characters, and some of it has to be visible. Names
+  clash if they differ only in case, in invisible characters, or in how an accent was typed.
 - A name can't have `soft` or `hard` just before a whole number, since that's likely a second
   exposure, or two lines that have run together.
 - The program replaces any file at `--out`, unless that's the recipe. The card is printed after it's

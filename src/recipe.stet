@@ -61,6 +61,12 @@ fn parse_setting(words: [Str]) -> Ticks {
   parse_ticks(word)
 }
 
+// The name as it would look on the card, without characters such as a zero-width space.
+fn visible_part(name: Str) -> Text {
+  visible = unicode.split_where(name, c => unicode.is_default_ignorable(c)).join("")
+  unicode.words(visible).join(" ")
+}
+
 // Whether these words include ticks for a filter, such as `soft 180`.
 fn has_exposure(words: [Str]) -> Bool {
   for at in 1..words.size {
@@ -79,11 +85,13 @@ fn parse_region(words: [Str]) -> Region {
   if has_exposure(name_words) { fail Problem.extra_exposure }
   name = name_words.join(" ")
   if name.chars.any(c => c.is_unsafe_to_print()) { fail Problem.unsafe_name }
+  if visible_part(name).is_empty() { fail Problem.bad_region }
   Region { name, soft: parse_ticks(soft), hard: parse_ticks(hard) }
 }
 
 fn Partial.add_region(edit self, take region: Region) {
-  if not @name_keys.add(unicode.name_key(region.name)) { fail Problem.repeated_name }
+  key = unicode.name_key(visible_part(region.name))
+  if not @name_keys.add(key) { fail Problem.repeated_name }
   @regions.push(region)
 }
 
