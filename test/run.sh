@@ -40,6 +40,11 @@ ln -s recipe link
 expect_exit 2 "$PROGRAM" recipe --out link
 expect_text err 'would overwrite the recipe'
 
+# This --out can't even be looked at, like one in a folder that's closed to this user.
+ln -s loop loop
+expect_exit 3 "$PROGRAM" recipe --out loop
+expect_text err "couldn't save the program"
+
 expect_exit 2 "$PROGRAM" missing --out program
 expect_text err 'no such file or folder'
 
