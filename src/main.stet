@@ -159,6 +159,15 @@ fn main() -> u8 {
   claim never uses Stdout except [run, cli.read, cli.report]
   claim if run called { (result == 0) == (run returned _) }
   claim if run called { (result == 1) == (planner.plan failed _) }
+  claim if run called { (result == 4) == (read_back failed _) }
+
+  // The user is only blamed for a bad recipe, or for using one file for two things. What's left is
+  // trouble with the output, which exits with 3.
+  claim if run called {
+    (result == 2) == (read_recipe failed _ or io.is_same_file returned true)
+  }
+
+  claim if run called { result <= 4 }
 
   options = cli.read<Options>("darkroom") catch e { return cli.report(e) }
   run(options.recipe.path(), options.out.path()) catch Failure { trouble, messages } {
