@@ -32,6 +32,10 @@ type Failure { trouble: Trouble, messages: List<Text> }
 
 fn failure(trouble: Trouble, message: Str) -> Failure { Failure { trouble, messages: [message] } }
 
+fn unsaved(cause: io.Error) -> Failure {
+  failure(:lost_output, "couldn't save the program: {cause}")
+}
+
 fn read_recipe(path: Path) -> Recipe {
   claim before io.read_text(source, _) { source == path }
   claim before recipe.parse(parsed) {
@@ -133,14 +137,14 @@ fn run(recipe_path: Path, out: Path) {
   }
 
   wanted = read_recipe(recipe_path)
-  is_same = io.is_same_file(recipe_path, out) catch e { fail failure(:bad_input, "{e}") }
+  is_same = io.is_same_file(recipe_path, out) catch e { fail unsaved(e) }
   if is_same {
     fail failure(:bad_input, "the program would overwrite the recipe")
   }
 
   bytes = write_program(wanted)
   card = cue_card.render(wanted, read_back(wanted, bytes))
-  io.save(out, bytes) catch e { fail failure(:lost_output, "couldn't save the program: {e}") }
+  io.save(out, bytes) catch e { fail unsaved(e) }
   io.write_stdout(card) catch e {
     fail failure(:lost_output, "the program was saved, but its cue card is incomplete: {e}")
   }
