@@ -40,6 +40,9 @@ ln -s recipe link
 expect_exit 2 "$PROGRAM" recipe --out link
 expect_text err 'would overwrite the recipe'
 
+expect_exit 2 sh -c '"$PROGRAM" recipe --out both > both'
+expect_text err 'the program and its cue card would go to the same place'
+
 # This --out can't even be looked at, like one in a folder that's closed to this user.
 ln -s loop loop
 expect_exit 3 "$PROGRAM" recipe --out loop
