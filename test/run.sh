@@ -43,6 +43,20 @@ expect_text err 'would overwrite the recipe'
 expect_exit 2 sh -c '"$PROGRAM" recipe --out both > both'
 expect_text err 'the program and its cue card would go to the same place'
 
+# However the two outputs meet, the run is refused before it writes anything.
+ln -s both soft_link
+ln both hard_link
+for name in both ./both soft_link hard_link /dev/stdout /dev/fd/1; do
+  cp before both
+  expect_exit 2 sh -c '"$PROGRAM" recipe --out "$1" >> both' sh "$name"
+  cmp before both
+done
+test "$("$PROGRAM" recipe --out /dev/stdout 2> err | wc -c)" -eq 0
+expect_text err 'the same place'
+
+# Both may be thrown away, just to see whether a recipe can be arranged.
+expect_exit 0 sh -c '"$PROGRAM" recipe --out /dev/null > /dev/null'
+
 # This --out can't even be looked at, like one in a folder that's closed to this user.
 ln -s loop loop
 expect_exit 3 "$PROGRAM" recipe --out loop
