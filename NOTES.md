@@ -40,5 +40,5 @@
   clash if they differ only in case, in invisible characters, or in how an accent was typed.
 - A name can't have `soft` or `hard` just before a whole number, since that's likely a second
   exposure, or two lines that have run together.
-- The program replaces any file at `--out`, unless that's the recipe. The card is printed after it's
-  saved, and not at all if the save fails.
+- The program replaces any file at `--out`. That can't be the recipe, or the file or pipe that the
+  card goes to. The card is printed after the save, and not at all if the save fails.

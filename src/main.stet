@@ -100,6 +100,18 @@ fn read_back(wanted: Recipe, bytes: [u8]) -> List<Step> {
   program.steps
 }
 
+// The program can't go to the recipe's file, or to the same place as the card.
+fn refuse_if_in_use(recipe_path: Path, out: Path) {
+  if io.is_same_file(recipe_path, out) {
+    fail failure(:bad_input, "the program would overwrite the recipe")
+  }
+
+  // A terminal or /dev/null keeps nothing that could be spoiled.
+  if io.stat(out)?.kind != :char_device and io.is_same_file(out, "/dev/stdout") {
+    fail failure(:bad_input, "the program and its cue card would go to the same place")
+  }
+}
+
 fn run(recipe_path: Path, out: Path) {
   // There's one recipe, and it's the one that is planned, checked and named on the card.
   claim read_recipe.calls.size <= 1
@@ -137,11 +149,7 @@ fn run(recipe_path: Path, out: Path) {
   }
 
   wanted = read_recipe(recipe_path)
-  is_same = io.is_same_file(recipe_path, out) catch e { fail unsaved(e) }
-  if is_same {
-    fail failure(:bad_input, "the program would overwrite the recipe")
-  }
-
+  refuse_if_in_use(recipe_path, out) catch io.Error(e) { fail unsaved(e) }
   bytes = write_program(wanted)
   card = cue_card.render(wanted, read_back(wanted, bytes))
   io.save(out, bytes) catch e { fail unsaved(e) }
