@@ -58,6 +58,11 @@ fn explain(cause: TooBrief, minimum: Int) -> Text {
 
 fn write_program(wanted: Recipe) -> List<u8> {
   claim fails == planner.is_too_brief(wanted)
+  claim before planner.plan(planned) { planned == wanted }
+  claim before writer.pack(program) {
+    any planner.plan(_) returned steps { steps == program.steps }
+  }
+
   claim if succeeds {
     any writer.pack(program) returned bytes {
       bytes == result

@@ -91,6 +91,7 @@ pub fn plan(recipe: Recipe) -> List<Step> {
   claim terminates
   claim fails == is_too_brief(recipe)
   claim if fails Unprintable { causes } { are_the_causes(recipe, causes) }
+  claim before bases.arrange(searched, _, _) { searched == recipe }
   claim if succeeds { prints(recipe, result) }
   claim if succeeds {
     has_no_long_pause(recipe, result) and has_steady_hands(result)
