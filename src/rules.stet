@@ -48,10 +48,15 @@ pub spec fn has_pauses(recipe: Recipe, steps: [Step]) -> Bool {
   }
 }
 
-// Nobody waits in the dark for longer than they asked to, unless that's under the minimum.
+// Nobody waits in the dark for longer than they asked to, unless that's under the minimum. So a
+// pause can't be doubled, or left at the end.
 pub spec fn has_no_long_pause(recipe: Recipe, steps: [Step]) -> Bool {
-  every step in steps {
-    if step is :pause(ticks) { ticks <= recipe.pause or ticks <= recipe.minimum }
+  every at, step in steps {
+    if step is :pause(ticks) {
+      (ticks <= recipe.pause or ticks <= recipe.minimum)
+        and at + 1 < steps.size
+        and steps[at + 1] is :expose(_)
+    }
   }
 }
 
