@@ -8,9 +8,23 @@
 - **What can one hand do?** Taken as: shade any one region during the base exposure, or hold a card
   that lets light onto any one region afterward. Regions don't overlap, and together they are the
   whole print. A region that takes both hands can't be described.
+- **Does changing the filter take a hand?** Taken as no. A pause can say to put in the hard filter
+  and to keep both tools. The alternative is for the card to free a hand, and fetch its tool again.
 - **May a recipe forbid tools on a region?** Taken as no. `background` is a preference. If the
   planner finds no way to leave it alone, the cue card calls for a tool there, and the recipe isn't
-  refused. The search for shading is greedy, so it can miss a way that's a tight fit.
+  refused. The card doesn't point that out.
+- **Is the search good enough at sparing the background?** Taken as yes, since the light is exact
+  either way. The alternative is a slower search that goes back on its choices. Of 1,000 random
+  prints of each kind, with one filter and a minimum of 10, at least this many had a needless tool
+  on the background:
+
+  | Background's ticks | Other regions | Their ticks, as a share of the background's | Misses |
+  |-|-|-|-|
+  | 80 to 300 | 2 to 6 | 60% to 160% | 1 |
+  | 80 to 300 | 3 to 7 | 30% to 130% | 46 |
+  | 100 to 400 | 8 to 14 | 70% to 130% | 98 |
+  | 30 to 80 | 2 to 6 | 50% to 160% | 238 |
+
 - **Should a region be shaded for longer than it needs, to spare the background?** Taken as no: each
   takes as much of the base as it can. So with a minimum of 10, a background of 38 and regions of 14
   and 32, the background gets a tool. Shading both regions for 24 ticks, and then adding 18 to the

@@ -60,8 +60,8 @@ the `background`, which the planner tries to keep tools off. The cue card goes t
 ### Proved
 **Of the plan,** for any recipe once it has been read (src/rules.stet has the terms):
 - Each region gets exactly its ticks through each filter.
-- No step is shorter than the minimum. Each exposure follows a pause that's as long as you asked
-  for, or as the minimum if that's longer, and no pause is longer than that.
+- No step is shorter than the minimum. Each exposure follows one pause, which is as long as you
+  asked for, or as the minimum if that's longer. There are no other pauses.
 - Each tool is for a region that exists, two tools are for different regions, and an addition has
   at least one. No tool changes hands across a pause. No step can have more than two tools, since
   neither its type nor the format has a place for a third.
@@ -70,8 +70,8 @@ the `background`, which the planner tries to keep tools off. The cue card goes t
 
 **Of the search for a base:** it tries additions alone, and as a base each region's ticks and a
 minimum step above and below those. Of the plans that it finds, it returns the best, by the order in
-NOTES.md. It can miss a plan that a base has. How often, and that the planner passes it the recipe's
-background and uses its answer, are only tested.
+NOTES.md. It can miss a plan that a base has. How often, and that the planner uses its answer, are
+only tested.
 
 **Of the bytes:** they hold the plan's steps as legacy/timer.h lays them out. src/layout.stet is
 that layout, written out by hand.
@@ -81,9 +81,10 @@ that layout, written out by hand.
 - Only the plan's bytes are saved, only to `--out`, and only once they've passed the check below and
   `--out` has been found not to be the recipe. No other file is changed, so a refusal changes none.
 - The card is made from the steps that the old reader found in those bytes. It's printed only after
-  the save, and nothing else goes to standard output, apart from `--help`.
+  the save, and nothing else goes to standard output, apart from `--help`. That `--out` can't
+  lead there too is only tested.
 - Given a good command line, it exits with 0 only if the program was saved and the whole card was
-  printed.
+  printed. Each other failure gets its code from the table above.
 
 **Of crashes:** parsing, planning and making the card always finish, and don't panic unless a 64-bit
 total overflows, which takes hundreds of millions of regions. The proofs don't cover running out of
@@ -104,10 +105,11 @@ that its counts fit in 32 bits.
   packs the same bytes as the new writer. So it's only tested that a good recipe never exits with 4.
 - **How much the search misses.** Small prints are compared with an exhaustive search, and the tests
   fail if it does worse than today. It misses 138 of 3,672 possible shadings, and puts a tool on the
-  background in 630 of 4,229 prints that needn't have one. Those prints are all cramped, with a base
-  of at most four minimum steps.
-- That soft comes before hard and a base before its additions, the wording of messages, exit codes
-  2 to 4, and that a failed save, or two at once, leaves one whole program.
+  background in 630 of 4,229 prints that needn't have one. It misses in larger prints too, most
+  often with short exposures or many regions, so look for the background's name among the card's
+  cues. NOTES.md has figures.
+- That soft comes before hard and a base before its additions, what the messages say, the exit code
+  for a bad command line, and that a failed save, or two at once, leaves one whole program.
 
 A plan is the quickest of those that are tried, and may not be the quickest there is. A hundred
 regions take under a tenth of a second. A thousand took up to 13 seconds, and two thousand up to 90.
