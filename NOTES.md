@@ -1,13 +1,6 @@
 # Notes
 
 ## Open questions
-- **What does the real timer read?** No older writer or format came with the spec, so the format is
-  this project's own. Check it against the timer before printing with it.
-- **Does "replaces the writer" include packing the bytes?** Taken as yes. The command packs them
-  itself, and calls C only to read them back. The old packer stays as the tests' reference.
-- **What can one hand do?** Taken as: shade any one region during the base exposure, or hold a card
-  that lets light onto any one region afterward. Regions don't overlap, and together they are the
-  whole print. A region that takes both hands can't be described.
 - **Does changing the filter take a hand?** Taken as no. A pause can say to put in the hard filter
   and to keep both tools. The alternative is for the card to free a hand, and fetch its tool again.
 - **May a recipe forbid tools on a region?** Taken as no. `background` is a preference. If the
@@ -29,7 +22,6 @@
   takes as much of the base as it can. So with a minimum of 10, a background of 38 and regions of 14
   and 32, the background gets a tool. Shading both regions for 24 ticks, and then adding 18 to the
   second, would have left it alone.
-- **Is a pause a step?** Taken as yes, so a pause is never shorter than the minimum either.
 
 ## Rules that must always hold
 1. Each region gets exactly the ticks that I asked for, through each filter.
@@ -41,6 +33,9 @@
 6. The cue card and its totals describe the program that was saved, as the old reader reads it.
 
 ## Other rules
+- One hand works any one region: it shades it during the base exposure, or holds a card that lets
+  light onto it afterward. Regions don't overlap.
+- A pause is a step, so it's never shorter than the minimum either.
 - Of the plans tried for a filter, one with no tool on the background wins, then the shortest
   with its pauses, then the one with the least time holding tools.
 - A region that's within a minimum step of the base is both shaded and added to.
@@ -51,7 +46,8 @@
 - A recipe is UTF-8, and `#` begins a comment. Only its first mistake is reported.
 - A line ends at LF, CR LF or CR, or at any of Unicode's other line breaks.
 - A name may have several words, but no control characters, and some of it has to be visible. Names
-  clash if they differ only in case, in invisible characters, or in how an accent was typed.
+  clash if they differ only in case, in invisible characters, or in how an accent was typed. Names
+  that only look alike don't.
 - A name can't have `soft` or `hard` just before a whole number, since that's likely a second
   exposure, or two lines that have run together.
 - The program replaces any file at `--out`. That can't be the recipe, or the file or pipe that the
