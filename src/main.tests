@@ -204,3 +204,82 @@ test "a program that the reader gets wrong exits with 4, and isn't saved" with s
   unlit = Program { region_count: 3, steps: [] }
   expect_misread(unlit, "the old reader's steps don't fit the recipe")
 }
+
+// Expects just this card for the recipe, and just the card's steps in the saved program.
+fn expect_card(text: Str, card: Str) {
+  wanted = recipe.parse(text)
+  region_names = wanted.regions.map(region => region.name)
+  ticks = wanted.regions.map(region => (Int(region.soft), Int(region.hard)))
+  with_tool(() => {
+    write_file("print.txt", text)
+    expect run_command("print.txt --out print.timer") == CommandResult { stdout: card }
+    saved = OldTimer.read(read_file_bytes("print.timer") else panic("the program was saved"))
+    expect saved.steps == act_out(card, region_names, ticks).steps
+  })
+}
+
+test "a region is shaded for longer than it needs, to spare the background" with scenarios {
+  expect_card(
+    """
+      minimum 10
+      pause 30
+      background street soft 45 hard 0
+      region face soft 25 hard 0
+      region doorway soft 38 hard 0
+      """,
+    """
+      Cue card: 6 steps, 148 ticks in all
+
+      Step  Ticks  Action    Filter       Left hand             Right hand
+         1     30  pause     put in soft  get paddle for face   get paddle for doorway
+         2     20  base      soft         shade face            shade doorway
+         3     30  pause                  put down              put down
+         4     25  base      soft
+         5     30  pause                  get card for doorway
+         6     13  addition  soft         add to doorway
+
+      Region   Soft wanted  Soft given  Hard wanted  Hard given
+      street            45          45            0           0
+      face              25          25            0           0
+      doorway           38          38            0           0
+
+      """,
+  )
+}
+
+test "the background is spared through the hard filter too" with scenarios {
+  expect_card(
+    """
+      minimum 10
+      pause 30
+      background quay soft 155 hard 47
+      region coat soft 155 hard 24
+      region barge soft 130 hard 40
+      region sky soft 220 hard 47
+      """,
+    """
+      Cue card: 12 steps, 463 ticks in all
+
+      Step  Ticks  Action    Filter       Left hand             Right hand
+         1     30  pause     put in soft  get paddle for barge
+         2     25  base      soft         shade barge
+         3     30  pause                  put down
+         4    130  base      soft
+         5     30  pause                  get card for sky
+         6     65  addition  soft         add to sky
+         7     30  pause     put in hard  get paddle for coat   get paddle for barge
+         8     23  base      hard         shade coat            shade barge
+         9     30  pause                  put down              put down
+        10     24  base      hard
+        11     30  pause                  get card for barge
+        12     16  addition  hard         add to barge
+
+      Region  Soft wanted  Soft given  Hard wanted  Hard given
+      quay            155         155           47          47
+      coat            155         155           24          24
+      barge           130         130           40          40
+      sky             220         220           47          47
+
+      """,
+  )
+}
