@@ -1,4 +1,6 @@
+import random
 import ./every_shading { Shaded, every_shading }
+import ./every_sparing { is_impossible_to_spare }
 import ./recipe { Region }
 
 // Describes the steps for these soft exposures, with a minimum of 10 and pauses of 30.
@@ -97,7 +99,10 @@ test "the background is left alone in most of the small prints where any plan co
     // With no tool on it, the background gets all of the base and nothing else.
     ways = shadings.filter(way => way.base == background_ticks)
     for others in small_prints(14) {
-      if not can_finish(ways, others) { continue }
+      is_possible = can_finish(ways, others)
+      expect is_possible
+        != is_impossible_to_spare(background_ticks, others.map(ticks => Int(ticks)), 3)
+      if not is_possible { continue }
       possible += 1
       wanted = others + [Ticks(background_ticks)]
       exposures = arrange(soft_recipe(wanted, 3, 5, background: 3), wanted, :soft)
@@ -127,4 +132,37 @@ test "trying every base would seldom give a quicker plan" {
   expect prints.size == 1330
   expect slower <= 24
   expect lost_ticks <= 44
+}
+
+// Draws 1,000 prints, and counts those with a tool on the background that may be needless. Each
+// pair is a range: the background's ticks, how many other regions, and their ticks in percent.
+fn misses(background: (Int, Int), others: (Int, Int), percent: (Int, Int)) -> Int {
+  var rng = random.new(1), missed = 0
+  for _ in 0..1000 {
+    base = rng.between(background.0, background.1)
+    count = rng.between(others.0, others.1)
+    drawn = List.filled_by(count, _ => rng.between(base * percent.0 / 100, base * percent.1 / 100))
+    wanted = (drawn + [base]).map(ticks => Ticks(ticks))
+    exposures = arrange(soft_recipe(wanted, 10, 30, background: count), wanted, :soft)
+    has_tool = exposures.any(exposure => exposure.hands.has(count))
+    if has_tool and not is_impossible_to_spare(base, drawn, 10) { missed += 1 }
+  }
+
+  missed
+}
+
+test "the background is seldom missed in easy prints" {
+  expect misses(background: (80, 300), others: (2, 6), percent: (60, 160)) <= 10
+}
+
+test "the background is seldom missed in prints with much shading" {
+  expect misses(background: (80, 300), others: (3, 7), percent: (30, 130)) <= 10
+}
+
+test "the background is seldom missed in prints with many regions" {
+  expect misses(background: (100, 400), others: (8, 14), percent: (70, 130)) <= 10
+}
+
+test "the background is seldom missed in prints with short exposures" {
+  expect misses(background: (30, 80), others: (2, 6), percent: (50, 160)) <= 10
 }

@@ -4,7 +4,7 @@ import ./bases
 import ./recipe { Recipe }
 import ./rules {
   delivers, has_no_long_pause, has_pauses, has_steady_hands, has_proper_tools, is_exact,
-  is_performable, is_unhurried, light, light_from_all, prints,
+  is_performable, is_unhurried, light, light_from_all, prints, spares_background,
 }
 import ./steps { Exposure, Filter, Hands, Step, Ticks }
 import ./timing { is_workable }
@@ -93,6 +93,7 @@ pub fn plan(recipe: Recipe) -> List<Step> {
   claim if fails Unprintable { causes } { are_the_causes(recipe, causes) }
   claim before bases.arrange(searched, _, _) { searched == recipe }
   claim if succeeds { prints(recipe, result) }
+  claim if succeeds { spares_background(recipe, result) }
   claim if succeeds {
     has_no_long_pause(recipe, result) and has_steady_hands(result)
   }

@@ -105,6 +105,27 @@ test "the background is left alone through both filters" {
   expect plan(recipe).count(step => step is :expose(exposure) and exposure.hands.has(0)) == 0
 }
 
+// Each region is drawn as its distance from the background's ticks, or as no light.
+test "the background is left alone whenever at most two regions need shade" (
+  spare: u8,
+  background: u8,
+  shaded: (i8?, i8?),
+  darker: List<u8?>,
+) {
+  minimum = 1 + Int(spare) % 40
+  base = minimum + background
+  var wanted = darker.map(extra => base + above(minimum, extra)) + [base]
+  for distance in [shaded.0, shaded.1] {
+    wanted.push(distance.map(ticks => max(base + ticks, minimum)) else 0)
+  }
+
+  var recipe = recipe_of(wanted.map(ticks => (Ticks(ticks), Ticks(ticks))), minimum)
+  recipe.background = darker.size
+  steps = plan(recipe)
+  expect_printed(recipe, steps)
+  expect not steps.any(step => step is :expose(exposure) and exposure.hands.has(darker.size))
+}
+
 test "soft comes before hard, and each filter's additions follow its base" (
   drawn: List<(u8?, u8?)>,
 ) {

@@ -92,6 +92,31 @@ pub spec fn prints(recipe: Recipe, steps: [Step]) -> Bool {
     and is_performable(recipe, steps)
 }
 
+// With no tool on it, the background gets all of the base and nothing else. A region that wants
+// other ticks has to be shaded, unless it wants a whole step more.
+pub spec fn needs_shade(ticks: Int, background_ticks: Int, minimum: Int) -> Bool {
+  ticks != background_ticks and ticks < background_ticks + minimum
+}
+
+// Of the regions that want these ticks, at most two need shade.
+pub spec fn few_need_shade(wanted: [Ticks], background: Int, minimum: Int) -> Bool {
+  0 <= background < wanted.size
+    and wanted.count(ticks => needs_shade(ticks, wanted[background], minimum)) <= 2
+}
+
+// No tool touches the background through a filter for which at most two regions need shade.
+pub spec fn spares_background(recipe: Recipe, steps: [Step]) -> Bool {
+  soft = recipe.regions.map(region => region.soft)
+  hard = recipe.regions.map(region => region.hard)
+  every step in steps {
+    if step is :expose(Exposure { filter, hands, .. })
+        and recipe.background is some(region)
+        and few_need_shade(if filter == :soft { soft } else { hard }, region, recipe.minimum) {
+      hands.left != region and hands.right != region
+    }
+  }
+}
+
 // The exposures are all through this filter, long enough and with proper tools, and give each
 // region just these ticks.
 pub spec fn delivers(exposures: [Exposure], ticks: [Ticks], filter: Filter, minimum: Int) -> Bool {
