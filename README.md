@@ -65,13 +65,16 @@ the `background`, which the planner tries to keep tools off. The cue card goes t
 - Each tool is for a region that exists, two tools are for different regions, and an addition has
   at least one. No tool changes hands across a pause. No step can have more than two tools, since
   neither its type nor the format has a place for a third.
+- If at most two regions need shade through a filter, no tool touches the background through that
+  filter. NOTES.md says which regions need shade.
 - A recipe is refused only if no steps at all could print it, which is when some exposure is above 0
   and under the minimum. The planner lists just those exposures, unaltered, and the exit code is 1.
 
-**Of the search for a base:** it tries additions alone, and as a base each region's ticks and a
+**Of the searches:** the quick search tries additions alone, and as a base each region's ticks and a
 minimum step above and below those. Of the plans that it finds, it returns the best, by the order in
-NOTES.md. It can miss a plan that a base has. How often, and that the planner uses its answer, are
-only tested.
+NOTES.md. That plan only gives way if it has a tool on the background, and the fuller search finds
+plans that have none. Then the best of those is taken. Either search can miss a plan. How often, and
+that the planner uses their answer, are only tested.
 
 **Of the bytes:** they hold the plan's steps as legacy/timer.h lays them out. src/layout.stet is
 that layout, written out by hand.
@@ -103,11 +106,18 @@ that its counts fit in 32 bits.
   command. That has to give the saved steps and the recipe's light.
 - **The C module:** that it reads timer.h's layout, accepts just the tools that a plan may have, and
   packs the same bytes as the new writer. So it's only tested that a good recipe never exits with 4.
-- **How much the search misses.** Small prints are compared with an exhaustive search, and the tests
-  fail if it does worse than today. It misses 138 of 3,672 possible shadings, and puts a tool on the
-  background in 630 of 4,229 prints that needn't have one. It misses in larger prints too, most
-  often with short exposures or many regions, so look for the background's name among the card's
-  cues. NOTES.md has figures.
+- **How much the searches miss.** They're compared with trying every step, and the tests fail if
+  they do worse than today. In small prints, the quick search misses 138 of 3,672 possible shadings,
+  and the background gets a tool in 2 of 4,229 prints that needn't have one. Of 1,000 random prints
+  of each kind, with one filter and a minimum of 10, at most this many had a needless tool on it:
+
+  | Background's ticks | Other regions | Their ticks, as a share of the background's | Misses |
+  |-|-|-|-|
+  | 80 to 300 | 2 to 6 | 60% to 160% | 0 |
+  | 80 to 300 | 3 to 7 | 30% to 130% | 0 |
+  | 100 to 400 | 8 to 14 | 70% to 130% | 2 |
+  | 30 to 80 | 2 to 6 | 50% to 160% | 1 |
+
 - That soft comes before hard and a base before its additions, what the messages say, the exit code
   for a bad command line, and that a failed save, or two at once, leaves one whole program.
 

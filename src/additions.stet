@@ -21,6 +21,12 @@ fn next_addition(owed: [Ticks], filter: Filter, minimum: Minimum) -> Exposure? {
 pub fn schedule(extra: [Ticks], filter: Filter, minimum: Minimum) -> List<Exposure> {
   require extra.all(ticks => is_workable(ticks, minimum))
   claim delivers(result, extra, filter, minimum)
+  claim every exposure in result {
+    every region, ticks in extra {
+      if ticks == 0 { not exposure.hands.has(region) }
+    }
+  }
+
   claim never panics
   claim terminates
 

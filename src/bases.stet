@@ -3,8 +3,9 @@
 import ./additions
 import ./preference { disturbs, holding_time, is_no_worse, running_time }
 import ./recipe { Minimum, Recipe }
-import ./rules { delivers }
+import ./rules { delivers, few_need_shade }
 import ./shading
+import ./sparing { Goal }
 import ./steps { Exposure, Filter, Ticks }
 import ./timing { is_workable, longest_cut }
 
@@ -61,7 +62,8 @@ fn effort(recipe: Recipe, exposures: [Exposure]) -> Effort {
   }
 }
 
-pub fn arrange(recipe: Recipe, wanted: [Ticks], filter: Filter) -> List<Exposure> {
+// Tries each likely base once, with no more shading than each region needs.
+fn quick_search(recipe: Recipe, wanted: [Ticks], filter: Filter) -> List<Exposure> {
   require wanted.all(ticks => is_workable(ticks, recipe.minimum))
   claim delivers(result, wanted, filter, recipe.minimum)
   claim is_no_worse(recipe, result, additions.schedule(wanted, filter, recipe.minimum))
@@ -83,6 +85,34 @@ pub fn arrange(recipe: Recipe, wanted: [Ticks], filter: Filter) -> List<Exposure
     }
 
     exposures = around_base(base, wanted, filter, recipe.minimum) else continue
+    if effort(recipe, exposures) < effort(recipe, best) { best = exposures }
+  }
+
+  best
+}
+
+// The fuller search is slower, so it only runs if the quick one puts a tool on the background.
+pub fn arrange(recipe: Recipe, wanted: [Ticks], filter: Filter) -> List<Exposure> {
+  require wanted.all(ticks => is_workable(ticks, recipe.minimum))
+  claim delivers(result, wanted, filter, recipe.minimum)
+  claim if recipe.background is some(region) and few_need_shade(wanted, region, recipe.minimum) {
+    not disturbs(recipe, result)
+  }
+
+  // The quick search's plan only gives way to one that spares the background where it doesn't.
+  claim result == quick_search(recipe, wanted, filter)
+    or (disturbs(recipe, quick_search(recipe, wanted, filter)) and not disturbs(recipe, result))
+  claim if recipe.background is some(background)
+      and disturbs(recipe, quick_search(recipe, wanted, filter)) {
+    every other in Goal { wanted, background, filter, minimum: recipe.minimum }.plans() {
+      is_no_worse(recipe, result, other)
+    }
+  }
+
+  var best = quick_search(recipe, wanted, filter)
+  background = recipe.background else return best
+  if not effort(recipe, best).disturbs_background { return best }
+  for exposures in Goal { wanted, background, filter, minimum: recipe.minimum }.plans() {
     if effort(recipe, exposures) < effort(recipe, best) { best = exposures }
   }
 

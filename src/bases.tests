@@ -62,6 +62,20 @@ test "the background gets a tool when the rest would take more than two hands to
   expect outline([120, 20, 20, 20], background: 0) == "base 20 [], addition 100 [0]"
 }
 
+test "a region is only shaded for longer than it needs if that spares the background" {
+  expect outline([38, 14, 32]) == "base 14 [], addition 24 [0], addition 18 [2]"
+  expect outline([38, 14, 32], background: 0) == "base 20 [1, 2], base 18 [1], addition 14 [1, 2]"
+}
+
+test "two regions are shaded for the whole base if nothing less will do" {
+  expect outline([15, 12, 12], background: 0) == "base 15 [1, 2], addition 12 [1, 2]"
+}
+
+test "no pause splits a step of the fuller search in two" {
+  steps = outline([113, 125, 53, 68, 114, 79, 38, 132], background: 0)
+  expect steps.starts_with("base 20 [5, 6], ") and not steps.contains("[0")
+}
+
 fn soft_recipe(wanted: [Ticks], minimum: Minimum, pause: Ticks, background: Size?) -> Recipe {
   regions = wanted.map(soft => Region { name: "", soft, hard: 0 })
   Recipe { minimum, pause, regions, background }
@@ -111,7 +125,7 @@ test "the background is left alone in most of the small prints where any plan co
   }
 
   expect possible == 4229
-  expect missed <= 630
+  expect missed <= 2
 }
 
 test "trying every base would seldom give a quicker plan" {
@@ -151,18 +165,20 @@ fn misses(background: (Int, Int), others: (Int, Int), percent: (Int, Int)) -> In
   missed
 }
 
+// The owner allows 10 misses in each of the next four. README.md gives these limits, which are what
+// the search achieves today.
 test "the background is seldom missed in easy prints" {
-  expect misses(background: (80, 300), others: (2, 6), percent: (60, 160)) <= 10
+  expect misses(background: (80, 300), others: (2, 6), percent: (60, 160)) == 0
 }
 
 test "the background is seldom missed in prints with much shading" {
-  expect misses(background: (80, 300), others: (3, 7), percent: (30, 130)) <= 10
+  expect misses(background: (80, 300), others: (3, 7), percent: (30, 130)) == 0
 }
 
 test "the background is seldom missed in prints with many regions" {
-  expect misses(background: (100, 400), others: (8, 14), percent: (70, 130)) <= 10
+  expect misses(background: (100, 400), others: (8, 14), percent: (70, 130)) <= 2
 }
 
 test "the background is seldom missed in prints with short exposures" {
-  expect misses(background: (30, 80), others: (2, 6), percent: (50, 160)) <= 10
+  expect misses(background: (30, 80), others: (2, 6), percent: (50, 160)) <= 1
 }

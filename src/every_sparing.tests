@@ -18,8 +18,12 @@ pub fn is_impossible_to_spare(background_ticks: Int, others: [Int], minimum: Int
   var seen = Set<(Int, List<Int>)>()
   while pending.pop() is some((base, owed)) {
     if (owed + [base]).any(ticks => ticks != 0 and ticks < minimum) { continue }
-    if owed.sum(ticks => least_shade(ticks, base, minimum)) > 2 * base { continue }
     needy = owed.filter(ticks => least_shade(ticks, base, minimum) > 0).sorted()
+    spare = 2 * base - needy.sum(ticks => least_shade(ticks, base, minimum))
+    if spare < 0 { continue }
+
+    // A hand can't be idle for less than a step, so only a region that's added back can use it up.
+    if 0 < spare < minimum and needy.all(ticks => ticks <= base - minimum) { continue }
     if not seen.add((base, needy)) { continue }
     if needy.size <= 2 or seen.size > patience { return false }
 

@@ -70,6 +70,21 @@ fn with_pauses(recipe: Recipe, exposures: [Exposure]) -> List<Step> {
     light(result, region, filter) == light_from_all(exposures, region, filter)
   }
 
+  // Swapping hands puts no new tool on the background.
+  claim if recipe.background is some(region) {
+    every filter: Filter {
+      if every exposure in exposures {
+        exposure.filter != filter or not exposure.hands.has(region)
+      } {
+        every step in result {
+          if step is :expose(exposure) {
+            exposure.filter != filter or not exposure.hands.has(region)
+          }
+        }
+      }
+    }
+  }
+
   var steps = List<Step>(), hands = Hands {}
   for exposure in exposures {
     hands = following(exposure.hands, hands)
@@ -81,6 +96,8 @@ fn with_pauses(recipe: Recipe, exposures: [Exposure]) -> List<Step> {
 }
 
 fn plan_filter(recipe: Recipe, filter: Filter) -> List<Exposure> {
+  proved require not is_too_brief(recipe)
+
   wanted: List<Ticks> = recipe.regions.map(region => region.wanted(filter))
   bases.arrange(recipe, wanted, filter)
 }
