@@ -2,6 +2,7 @@
 """Runs the built program on large recipes, and totals the saved bytes without any of its code."""
 import os
 import random
+import resource
 import struct
 import subprocess
 import zlib
@@ -29,21 +30,37 @@ def total_light(program):
     return light
 
 
-def check(region_count, least, most):
+def processor_seconds():
+    usage = resource.getrusage(resource.RUSAGE_CHILDREN)
+    return usage.ru_utime + usage.ru_stime
+
+
+def check(region_count, least, most, background=None):
+    """Returns the card. Any background comes first, with those ticks through each filter."""
     wanted = [[random.randint(least, most) for _filter in range(2)] for _ in range(region_count)]
+    if background:
+        wanted[0] = [background, background]
     with open("recipe", "w") as recipe:
         print(f"minimum {MINIMUM}\npause {PAUSE}", file=recipe)
         for at, (soft, hard) in enumerate(wanted):
-            print(f"region r{at} soft {soft} hard {hard}", file=recipe)
+            keyword = "background" if background and at == 0 else "region"
+            print(f"{keyword} r{at} soft {soft} hard {hard}", file=recipe)
 
     card = subprocess.check_output([os.environ["PROGRAM"], "recipe", "--out", "program"], text=True)
     with open("program", "rb") as program:
         assert total_light(program.read()) == wanted
     totals = [line.split() for line in card.splitlines()[-region_count:]]
     assert totals == [f"r{at} {s} {s} {h} {h}".split() for at, (s, h) in enumerate(wanted)]
+    return card
 
 
 random.seed(1)
 check(1000, MINIMUM, 100_000)
 # Long exposures that are close together are the slowest to plan, since nearly every base works.
 check(300, 2**32 - 100_000, 2**32 - 1)
+
+# Nearly every region needs shade, and there's little time to spare, so it takes the fuller search.
+start = processor_seconds()
+card = check(100, 870, 905, background=900)
+assert processor_seconds() - start < 1
+assert "shade r0" not in card and "add to r0" not in card
