@@ -283,3 +283,90 @@ test "the background is spared through the hard filter too" with scenarios {
       """,
   )
 }
+
+test "the right hand puts down its paddle to change the filter" with scenarios {
+  expect_card(
+    """
+      minimum 10
+      pause 30
+      background street soft 30 hard 60
+      region face soft 0 hard 40
+      region doorway soft 0 hard 40
+      """,
+    """
+      Cue card: 6 steps, 180 ticks in all
+
+      Step  Ticks  Action  Filter       Left hand            Right hand
+         1     30  pause   put in soft  get paddle for face  get paddle for doorway
+         2     30  base    soft         shade face           shade doorway
+         3     30  pause   put in hard  keep                 put down, take back
+         4     20  base    hard         shade face           shade doorway
+         5     30  pause                put down             put down
+         6     40  base    hard
+
+      Region   Soft wanted  Soft given  Hard wanted  Hard given
+      street            30          30           60          60
+      face               0           0           40          40
+      doorway            0           0           40          40
+
+      """,
+  )
+}
+
+test "the right hand puts down its card to change the filter" with scenarios {
+  expect_card(
+    """
+      minimum 10
+      pause 30
+      background border soft 0 hard 0
+      region lamp soft 50 hard 30
+      region window soft 50 hard 30
+      """,
+    """
+      Cue card: 4 steps, 140 ticks in all
+
+      Step  Ticks  Action    Filter       Left hand          Right hand
+         1     30  pause     put in soft  get card for lamp  get card for window
+         2     50  addition  soft         add to lamp        add to window
+         3     30  pause     put in hard  keep               put down, take back
+         4     30  addition  hard         add to lamp        add to window
+
+      Region  Soft wanted  Soft given  Hard wanted  Hard given
+      border            0           0            0           0
+      lamp             50          50           30          30
+      window           50          50           30          30
+
+      """,
+  )
+}
+
+test "one tool is kept through a change of filter, if the other hand is free" with scenarios {
+  expect_card(
+    """
+      minimum 10
+      pause 30
+      background street soft 30 hard 60
+      region face soft 0 hard 35
+      region doorway soft 30 hard 40
+      """,
+    """
+      Cue card: 8 steps, 210 ticks in all
+
+      Step  Ticks  Action  Filter       Left hand               Right hand
+         1     30  pause   put in soft  get paddle for face
+         2     30  base    soft         shade face
+         3     30  pause   put in hard  keep
+         4     25  base    hard         shade face
+         5     30  pause                get paddle for doorway
+         6     20  base    hard         shade doorway
+         7     30  pause                put down
+         8     15  base    hard
+
+      Region   Soft wanted  Soft given  Hard wanted  Hard given
+      street            30          30           60          60
+      face               0           0           35          35
+      doorway           30          30           40          40
+
+      """,
+  )
+}
