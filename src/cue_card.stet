@@ -49,6 +49,9 @@ fn exposure_cues(recipe: Recipe, exposure: Exposure) -> List<Text> {
 
 // Says how to get from the last exposure to the next.
 fn pause_cues(recipe: Recipe, last: Exposure?, next: Exposure) -> List<Text> {
+  // Nobody is told to keep both tools while they change the filter.
+  claim result is [_, filter, left, right] and (filter == "" or left != "keep" or right != "keep")
+
   held = last.map(exposure => held_for(exposure)) else Held {}
   needed = held_for(next)
   [

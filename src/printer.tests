@@ -20,7 +20,7 @@ type Printer {
 fn change_tool(edit hand: Tool?, cue: Str) {
   if cue == "" {
     expect hand is none
-  } else if cue == "keep" {
+  } else if cue is "keep" | "put down, take back" {
     expect hand is not none
   } else if cue == "put down" {
     expect hand is not none
@@ -43,6 +43,12 @@ fn Printer.pause(edit self, ticks: Ticks, filter_cue: Str, left_cue: Str, right_
     expect @filter?.name != name
     @filter = Filter.from_name(name)
   }
+
+  // The filter takes a hand. A tool is only put down for it if no hand would be free otherwise, and
+  // then it's the right hand's.
+  expect not (filter_cue != "" and left_cue == "keep" and right_cue == "keep")
+  expect left_cue != "put down, take back"
+  if right_cue == "put down, take back" { expect filter_cue != "" and left_cue == "keep" }
 
   change_tool(edit @left, left_cue)
   change_tool(edit @right, right_cue)
