@@ -1,8 +1,7 @@
 # Notes
 
 ## Open questions
-- **Does changing the filter take a hand?** Taken as no. A pause can say to put in the hard filter
-  and to keep both tools. The alternative is for the card to free a hand, and fetch its tool again.
+None.
 
 ## Rules that must always hold
 1. Each region gets exactly the ticks that I asked for, through each filter.
@@ -15,6 +14,7 @@
 7. If at most two regions need shade through a filter, no tool touches the background through that
    filter. A region needs shade if its ticks differ from the background's, and are less than the
    background's plus the minimum.
+8. I'm never told to keep both tools while I change the filter.
 
 ## Other rules
 - One hand works any one region: it shades it during the base exposure, or holds a card that lets
@@ -31,6 +31,8 @@
 - A region that's within a minimum step of the base is both shaded and added to.
 - A filter may have additions and no base. One that no region wants has no steps.
 - A tool that's needed in two exposures running stays in the same hand.
+- Changing the filter takes a hand. If both would keep their tools, the right hand's cue is "put
+  down, take back". The pause is no longer for that, and the saved program is the same.
 - `minimum` and `pause` are both required, once each and in any order, with at least one region.
 - Ticks are whole numbers up to 4,294,967,295, the most that a step holds. The minimum is at least 1.
 - A recipe is UTF-8, and `#` begins a comment. Only its first mistake is reported.

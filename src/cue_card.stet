@@ -54,11 +54,19 @@ fn pause_cues(recipe: Recipe, last: Exposure?, next: Exposure) -> List<Text> {
 
   held = last.map(exposure => held_for(exposure)) else Held {}
   needed = held_for(next)
+  changes_filter = last?.filter != next.filter
+
+  // A hand that's empty, or that changes its tool, can change the filter on the way.
+  keeps_both = held == needed and held.left is not none and held.right is not none
   [
     "pause",
-    if last?.filter == next.filter { "" } else { "put in {next.filter.name}" },
+    if changes_filter { "put in {next.filter.name}" } else { "" },
     change_cue(recipe, held.left, needed.left),
-    change_cue(recipe, held.right, needed.right),
+    if changes_filter and keeps_both {
+      "put down, take back"
+    } else {
+      change_cue(recipe, held.right, needed.right)
+    },
   ]
 }
 
