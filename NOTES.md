@@ -15,6 +15,8 @@ None.
    filter. A region needs shade if its ticks differ from the background's, and are less than the
    background's plus the minimum.
 8. I'm never told to keep both tools while I change the filter.
+9. The card warns me just when the saved program has a tool on the background, and lists just those
+   steps.
 
 ## Other rules
 - One hand works any one region: it shades it during the base exposure, or holds a card that lets

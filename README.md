@@ -49,6 +49,11 @@ the `background`, which the planner tries to keep tools off. The cue card goes t
     doorway           85          85           55          55
     sky              180         180           40          40
 
+If the background does get a tool, a line straight under the title lists those exposures. The exit
+code is still 0, and nothing goes to standard error.
+
+    Warning: tool on the background (street) in steps 4, 8
+
 | Exit code | Meaning |
 |-|-|
 | 1 | The recipe can't be arranged. Each exposure that's in the way is named. |
@@ -79,6 +84,10 @@ that the planner uses their answer, are only tested.
 **Of the bytes:** they hold the plan's steps as legacy/timer.h lays them out. src/layout.stet is
 that layout, written out by hand.
 
+**Of the card's choices:** no pause's cues say "keep" for both hands while they put in a filter. A
+warning is made just when the steps have a tool on the background, and the list of step numbers for
+it has just those steps, in order. Putting these into the card's text is only tested.
+
 **Of the command:**
 - The recipe that's planned, checked and named on the card is the one parsed from RECIPE.
 - Only the plan's bytes are saved, only to `--out`, and only once they've passed the check below and
@@ -103,7 +112,8 @@ that its counts fit in 32 bits.
 - **Parsing,** that is, that the recipe which is read is the one that you wrote.
 - **The card's words, totals and layout.** A simulated printer who has only the card acts it out,
   for every change between two exposures of three regions, and for drawn recipes through the whole
-  command. That has to give the saved steps and the recipe's light.
+  command. That has to give the saved steps and the recipe's light, with a hand free for each
+  filter, and a warning of just the steps that had a tool on the background.
 - **The C module:** that it reads timer.h's layout, accepts just the tools that a plan may have, and
   packs the same bytes as the new writer. So it's only tested that a good recipe never exits with 4.
 - **How much the searches miss.** They're compared with trying every step, and the tests fail if

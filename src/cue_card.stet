@@ -106,6 +106,40 @@ fn totals_table(recipe: Recipe, steps: [Step]) -> Text {
   unicode.format_table(rows, [:left, :right, :right, :right, :right])
 }
 
+spec fn has_tool_on(step: Step, region: Int) -> Bool {
+  step is :expose(exposure) and (exposure.hands.left == region or exposure.hands.right == region)
+}
+
+// Steps are numbered from 1, as on the card.
+fn steps_with_tool_on(region: Size, steps: [Step]) -> List<Int> {
+  claim every number: Int {
+    result.has(number) == (1 <= number <= steps.size and has_tool_on(steps[number - 1], region))
+  }
+
+  claim every at in 1..result.size { result[at - 1] < result[at] }
+
+  var numbers = List<Int>()
+  for at, step in steps {
+    if step is :expose(exposure) and exposure.hands.has(region) { numbers.push(at + 1) }
+  }
+
+  numbers
+}
+
+// Returns a whole line, or nothing.
+fn warning(recipe: Recipe, steps: [Step]) -> Text {
+  proved require is_performable(recipe, steps)
+  claim (result != "")
+    == (recipe.background is some(region) and any step in steps { has_tool_on(step, region) })
+
+  background = recipe.background else return ""
+  numbers = steps_with_tool_on(background, steps)
+  if numbers.is_empty() { return "" }
+  noun = if numbers.size == 1 { "step" } else { "steps" }
+  listed = numbers.map(number => "{number}").join(", ")
+  "Warning: tool on the background ({recipe.regions[background].name}) in {noun} {listed}\n"
+}
+
 pub fn render(recipe: Recipe, steps: [Step]) -> Text {
   proved require is_performable(recipe, steps)
 
@@ -115,5 +149,7 @@ pub fn render(recipe: Recipe, steps: [Step]) -> Text {
 
   length = steps.sum(step => Int(step.ticks()))
   title = "Cue card: {steps.size.with_noun("step")}, {length.with_noun("tick")} in all\n"
-  [title, step_table(recipe, steps), totals_table(recipe, steps)].join("\n")
+  [title + warning(recipe, steps), step_table(recipe, steps), totals_table(recipe, steps)].join(
+    "\n"
+  )
 }

@@ -73,11 +73,12 @@ fn all_exposures() -> List<Exposure> {
 test "the card takes the printer from any exposure to any other, and back" {
   names = street.regions.map(region => region.name)
   wanted = street.regions.map(region => (Int(region.soft), Int(region.hard)))
+  recipe = Recipe { ..street, background: each(none, 0, 2) }
   for first in all_exposures() {
     for second in all_exposures() {
       var steps = List<Step>()
       for exposure in [first, second, first] { steps += [:pause(30), :expose(exposure)] }
-      expect act_out(render(street, steps), names, wanted).steps == steps
+      expect act_out(render(recipe, steps), names, wanted, recipe.background).steps == steps
     }
   }
 }

@@ -74,7 +74,7 @@ test "acting out the printed card performs the saved program, and prints the rec
     expect outcome.exit_code == 0 and outcome.stderr == ""
 
     saved = OldTimer.read(read_file_bytes("out") else panic("the program was saved"))
-    done = act_out(outcome.stdout, names[..wanted.size], wanted)
+    done = act_out(outcome.stdout, names[..wanted.size], wanted, Size(background % 8))
     expect done.steps == saved.steps
     expect done.paper == wanted
     for at, step in done.steps {
@@ -214,7 +214,7 @@ fn expect_card(text: Str, card: Str) {
     write_file("print.txt", text)
     expect run_command("print.txt --out print.timer") == CommandResult { stdout: card }
     saved = OldTimer.read(read_file_bytes("print.timer") else panic("the program was saved"))
-    expect saved.steps == act_out(card, region_names, ticks).steps
+    expect saved.steps == act_out(card, region_names, ticks, wanted.background).steps
   })
 }
 
@@ -366,6 +366,103 @@ test "one tool is kept through a change of filter, if the other hand is free" wi
       street            30          30           60          60
       face               0           0           35          35
       doorway           30          30           40          40
+
+      """,
+  )
+}
+
+test "the card warns of the one step that has a tool on the background" with scenarios {
+  expect_card(
+    """
+      minimum 10
+      pause 30
+      region face soft 20 hard 0
+      region hands soft 20 hard 0
+      background wet street soft 120 hard 0
+      region doorway soft 20 hard 0
+      """,
+    """
+      Cue card: 4 steps, 180 ticks in all
+      Warning: tool on the background (wet street) in step 4
+
+      Step  Ticks  Action    Filter       Left hand                Right hand
+         1     30  pause     put in soft
+         2     20  base      soft
+         3     30  pause                  get card for wet street
+         4    100  addition  soft         add to wet street
+
+      Region      Soft wanted  Soft given  Hard wanted  Hard given
+      face                 20          20            0           0
+      hands                20          20            0           0
+      wet street          120         120            0           0
+      doorway              20          20            0           0
+
+      """,
+  )
+}
+
+test "the card warns of every step that has a tool on the background" with scenarios {
+  expect_card(
+    """
+      minimum 10
+      pause 30
+      background street soft 120 hard 60
+      region face soft 20 hard 10
+      region hands soft 20 hard 10
+      region doorway soft 20 hard 10
+      """,
+    """
+      Cue card: 8 steps, 300 ticks in all
+      Warning: tool on the background (street) in steps 4, 8
+
+      Step  Ticks  Action    Filter       Left hand            Right hand
+         1     30  pause     put in soft
+         2     20  base      soft
+         3     30  pause                  get card for street
+         4    100  addition  soft         add to street
+         5     30  pause     put in hard  put down
+         6     10  base      hard
+         7     30  pause                  get card for street
+         8     50  addition  hard         add to street
+
+      Region   Soft wanted  Soft given  Hard wanted  Hard given
+      street           120         120           60          60
+      face              20          20           10          10
+      hands             20          20           10          10
+      doorway           20          20           10          10
+
+      """,
+  )
+}
+
+test "there's no warning if the recipe has no background" with scenarios {
+  expect_card(
+    """
+      minimum 10
+      pause 30
+      region street soft 120 hard 60
+      region face soft 20 hard 10
+      region hands soft 20 hard 10
+      region doorway soft 20 hard 10
+      """,
+    """
+      Cue card: 8 steps, 300 ticks in all
+
+      Step  Ticks  Action    Filter       Left hand            Right hand
+         1     30  pause     put in soft
+         2     20  base      soft
+         3     30  pause                  get card for street
+         4    100  addition  soft         add to street
+         5     30  pause     put in hard  put down
+         6     10  base      hard
+         7     30  pause                  get card for street
+         8     50  addition  hard         add to street
+
+      Region   Soft wanted  Soft given  Hard wanted  Hard given
+      street           120         120           60          60
+      face              20          20           10          10
+      hands             20          20           10          10
+      doorway           20          20           10          10
 
       """,
   )

@@ -109,10 +109,30 @@ fn cells(headings: Str, line: Str) -> List<Text> {
   found.map(cell => Text(cell.trim()))
 }
 
-// Also expects the card's title and totals to agree with what was done. `wanted` is each region's
-// soft and hard ticks in the recipe.
-pub fn act_out(card: Str, names: [Text], wanted: [(Int, Int)]) -> Performance {
-  [title, step_table, totals_table] = card.split_text("\n\n").list() else {
+// The lines that should have warned of what was done to the background.
+fn Printer.warnings(self, background: Size?) -> List<Text> {
+  region = background else return []
+  var numbers = List<Text>()
+  for at, step in @done.steps {
+    if step is :expose(Exposure { hands, .. }) and (hands.left == region or hands.right == region) {
+      numbers.push("{at + 1}")
+    }
+  }
+
+  if numbers.is_empty() { return [] }
+  place = if numbers is [number] { "step {number}" } else { "steps {numbers.join(", ")}" }
+  ["Warning: tool on the background ({@names[region]}) in {place}"]
+}
+
+// Also expects the card's title, warning and totals to agree with what was done. `wanted` is each
+// region's soft and hard ticks in the recipe.
+pub fn act_out(
+  card: Str,
+  names: [Text],
+  wanted: [(Int, Int)],
+  background: Size? = none,
+) -> Performance {
+  [heading, step_table, totals_table] = card.split_text("\n\n").list() else {
     panic("a card has a title and two tables")
   }
 
@@ -133,7 +153,8 @@ pub fn act_out(card: Str, names: [Text], wanted: [(Int, Int)]) -> Performance {
   }
 
   step_count = rows.size - 1
-  expect title == "Cue card: {step_count.with_noun("step")}, {length.with_noun("tick")} in all"
+  title = "Cue card: {step_count.with_noun("step")}, {length.with_noun("tick")} in all"
+  expect heading == ([title] + printer.warnings(background)).join("\n")
   totals = totals_table.lines()[1..].map(line => line.words().list().join(" "))
   expect totals == List.filled_by(names.size, at => {
     (soft, hard) = printer.done.paper[at]
