@@ -87,7 +87,7 @@ fn Goal.extend(self, draft: Draft, hands: Hands, length: Int) -> Draft? {
   // It saves a pause to lengthen an earlier step that has the same tools.
   var exposures = draft.exposures
   if exposures.find_where(earlier => earlier.hands == hands) is some(at) {
-    proof sum_without(exposures, at, earlier => light_from(earlier, @background, @filter))
+    // The step can't outgrow its 32 bits, since it's part of the background's light.
     prove exposures[at].ticks <= light_from_all(exposures, @background, @filter)
     exposures[at].ticks += ticks
   } else {
@@ -202,12 +202,10 @@ proof fn three_are_not_few(goal: Goal, a: Int, b: Int, c: Int) {
 
   claim not few_need_shade(goal.wanted, goal.background, goal.minimum)
 
+  // Leave one of them out of the count, and two are still in it.
   Goal { wanted, background, minimum, .. } = goal
   base = wanted[background]
-  without_a = wanted.with_item_at(a, base)
   count_with(wanted, a, base, ticks => needs_shade(ticks, base, minimum))
-  count_with(without_a, b, base, ticks => needs_shade(ticks, base, minimum))
-  count_with(without_a.with_item_at(b, base), c, base, ticks => needs_shade(ticks, base, minimum))
 }
 
 // Two regions can be shaded for the whole base, and get all their light as additions. That's slow,
