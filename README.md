@@ -112,8 +112,8 @@ that its counts fit in 32 bits.
 - **Parsing,** that is, that the recipe which is read is the one that you wrote.
 - **The card's words, totals and layout.** A simulated printer who has only the card acts it out,
   for every change between two exposures of three regions, and for drawn recipes through the whole
-  command. That has to give the saved steps and the recipe's light, with a hand free for each
-  filter, and a warning of just the steps that had a tool on the background.
+  command. That has to give the saved steps and the recipe's light, with a hand free for each change
+  of filter, and a warning of just the steps that had a tool on the background.
 - **The C module:** that it reads timer.h's layout, accepts just the tools that a plan may have, and
   packs the same bytes as the new writer. So it's only tested that a good recipe never exits with 4.
 - **How much the searches miss.** They're compared with trying every step, and the tests fail if
@@ -128,8 +128,10 @@ that its counts fit in 32 bits.
   | 100 to 400 | 8 to 14 | 70% to 130% | 2 |
   | 30 to 80 | 2 to 6 | 50% to 160% | 1 |
 
+  In one run of 20,000 of each, the misses were 0, 22, 25 and 13. They're more common in a print of
+  a hundred regions whose shading keeps both hands busy for nearly all of the base.
 - That soft comes before hard and a base before its additions, what the messages say, the exit code
   for a bad command line, and that a failed save, or two at once, leaves one whole program.
 
 A plan is the quickest of those that are tried, and may not be the quickest there is. A hundred
-regions take under a tenth of a second. A thousand took up to 13 seconds, and two thousand up to 90.
+regions take under a tenth of a second. A thousand took up to 13 seconds, and two thousand up to 94.
