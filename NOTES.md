@@ -1,10 +1,12 @@
 # Notes
 
 ## Open questions
-None.
+- May an exposure be written as more than 4,294,967,295 ticks, if the scale brings it down to fit?
+  For now it may, since the limit is on the ticks that it comes to.
 
 ## Rules that must always hold
-1. Each region gets exactly the ticks that I asked for, through each filter.
+1. Each region gets exactly the ticks that I asked for, through each filter. Rule 10 says which
+   ticks those are.
 2. No step needs more than my two hands.
 3. No step is shorter than my minimum.
 4. The lamp is off, for as long as I asked, whenever I have to change a tool or the filter.
@@ -17,6 +19,10 @@ None.
 8. I'm never told to keep both tools while I change the filter.
 9. The card warns me just when the saved program has a tool on the background, and lists just those
    steps.
+10. Each exposure is worked out exactly, with its stops and the scale together, and taken once to
+    the nearest tick, however large it is. A half goes up, and anything above 0 comes to at least 1.
+11. The saved program is byte for byte the one that I'd get by writing out those ticks.
+12. The card's seconds are exactly the saved ticks times the tick's length.
 
 ## Other rules
 - One hand works any one region: it shades it during the base exposure, or holds a card that lets
@@ -36,13 +42,21 @@ None.
 - Changing the filter takes a hand. If both would keep their tools, the right hand's cue is "put
   down, take back". The pause is no longer for that, and the saved program is the same.
 - `minimum` and `pause` are both required, once each and in any order, with at least one region.
-- Ticks are whole numbers up to 4,294,967,295, the most that a step holds. The minimum is at least 1.
-- A recipe is UTF-8, and `#` begins a comment. Only its first mistake is reported.
+- The minimum, the pause and each exposure come to at most 4,294,967,295 ticks, the most that a step
+  holds. The minimum is at least 1. There's no limit on a tick's length.
+- Seconds have to be a whole number of ticks as they're written, before any scale.
+- Stops count from the background's exposure as it's written, and not from its rounded ticks.
+- Even `+0` is a mistake with no background, or for the background itself.
+- Seconds and stops need a digit on each side of a point, so `.5s`, `5.s` and `+.5` are mistakes.
+- `--scale 100%` changes no exposure, but the card still says so and shows what was written.
+- A recipe is UTF-8, and `#` begins a comment. Only its first mistake is reported. A line that needs
+  the `tick` or `background` line isn't judged further while what it needs there has a mistake.
 - A line ends at LF, CR LF or CR, or at any of Unicode's other line breaks.
 - A name may have several words, but no control characters, and some of it has to be visible. Names
   clash if they differ only in case, in invisible characters, or in how an accent was typed. Names
   that only look alike don't.
-- A name can't have `soft` or `hard` just before a whole number, since that's likely a second
-  exposure, or two lines that have run together.
+- A name can't have `soft` or `hard` just before a whole number, seconds or stops, since that's likely
+  a second exposure, or two lines that have run together. That goes by their form and not their
+  size, so `soft +11` is refused too, and `soft -focus` isn't.
 - The program replaces any file at `--out`. That can't be the recipe, or the file or pipe that the
   card goes to. The card is printed after the save, and not at all if the save fails.
