@@ -1,6 +1,7 @@
 // What the printer wants, and how it's read from a recipe file.
 
 import unicode
+import ./seconds { Seconds, is_digits }
 import ./steps { Filter, Ticks, max_ticks }
 
 pub type Minimum = Int where 1 <= it <= max_ticks
@@ -12,6 +13,7 @@ pub data Recipe {
   pause: Ticks,      // how long the printer needs to change tools
   regions: List<Region>,
   background: Size? = none,  // the position of a region to keep tools off, if that can be done
+  tick: Seconds? = none,     // one tick's length
 }
 
 // A pause is a step too, so it's never shorter than the minimum.
@@ -25,11 +27,17 @@ pub fn Region.wanted(self, filter: Filter) -> Ticks {
 }
 
 pub table Problem | message: Str {
-  unknown_line    | "a line has to begin with minimum, pause, region or background"
+  unknown_line    | "a line has to begin with tick, minimum, pause, region or background"
   bad_setting     | "expected one number of ticks, as in `minimum 10` or `pause 30`"
   bad_region      | "expected a name and two exposures, as in `region sky soft 180 hard 40`"
   extra_exposure  | "a line has room for one region, with one soft and one hard exposure"
   bad_ticks       | "ticks have to be a whole number from 0 to 4294967295"
+  bad_tick_line   | "expected one length in seconds, as in `tick 0.1s`"
+  zero_tick       | "a tick has to be longer than 0s"
+  bad_seconds     | "seconds have to be digits with up to three decimals, and then s, as in `14.2s`"
+  no_tick         | "seconds need a line such as `tick 0.1s`, for the length of one tick"
+  part_of_a_tick  | "seconds have to be a whole number of ticks"
+  too_long        | "this comes to more than 4294967295 ticks, the most that a step holds"
   zero_minimum    | "the minimum has to be at least 1 tick"
   repeated        | "an earlier line has already set this"
   repeated_name   | "an earlier region has the same name"
@@ -42,8 +50,17 @@ pub table Problem | message: Str {
 // A mistake has no line if it's something that the recipe leaves out.
 pub data Mistake { problem: Problem, line: Int? = none }
 
+type LineMistake { problem: Problem, line: Int }
+
+// A line that says something. `words` are those after its keyword.
+type Line { number: Int, keyword: Str, words: List<Str> }
+
+// What amounts are worked out from. Its lines may come before or after those that need them.
+type Context { tick: Line? }
+
 // What the lines so far have said.
 type Partial {
+  tick: Seconds? = none,
   minimum: Minimum? = none,
   pause: Ticks? = none,
   regions: List<Region> = [],
@@ -51,14 +68,39 @@ type Partial {
   name_keys: Set<Text> = Set(),
 }
 
-fn parse_ticks(word: Str) -> Ticks {
-  number = word.parse_digits(10) else fail Problem.bad_ticks
-  Ticks.of(number) else fail Problem.bad_ticks
+fn parse_tick(words: [Str]) -> Seconds {
+  [word] = words else fail Problem.bad_tick_line
+  if not word.ends_with("s") { fail Problem.bad_tick_line }
+  tick = seconds.read(word) else fail Problem.bad_seconds
+  if tick.units.is_zero() { fail Problem.zero_tick }
+  tick
 }
 
-fn parse_setting(words: [Str]) -> Ticks {
+// A mistake in the tick line is blamed on that line, and not on the one that needs it.
+fn Context.tick_length(self) -> Seconds {
+  line = @tick else fail Problem.no_tick
+  parse_tick(line.words) catch problem { fail LineMistake { problem, line: line.number } }
+}
+
+// Reads ticks or seconds. There may be more ticks than a step holds.
+fn Context.count_ticks(self, word: Str) -> Size {
+  if not word.ends_with("s") {
+    number = word.parse_digits(10) else fail Problem.bad_ticks
+    return Size.of(number) else fail Problem.bad_ticks
+  }
+
+  length = seconds.read(word) else fail Problem.bad_seconds
+  count = length.in_ticks(@tick_length()) else fail Problem.part_of_a_tick
+  Size.of(count.to_u64() else fail Problem.too_long) else fail Problem.too_long
+}
+
+fn Context.parse_ticks(self, word: Str) -> Ticks {
+  Ticks.of(@count_ticks(word)) else fail if is_digits(word) { Problem.bad_ticks } else { :too_long }
+}
+
+fn Context.parse_setting(self, words: [Str]) -> Ticks {
   [word] = words else fail Problem.bad_setting
-  parse_ticks(word)
+  @parse_ticks(word)
 }
 
 // The name as it would look on the card, without characters such as a zero-width space.
@@ -67,16 +109,18 @@ fn visible_part(name: Str) -> Text {
   unicode.words(visible).join(" ")
 }
 
-// Whether these words include ticks for a filter, such as `soft 180`.
+fn looks_like_amount(word: Str) -> Bool { is_digits(word) or seconds.read(word) is not none }
+
+// Whether these words include an amount for a filter, such as `soft 180`.
 fn has_exposure(words: [Str]) -> Bool {
   for at in 1..words.size {
-    if words[at - 1] is "soft" | "hard" and words[at].bytes.all(c => c.is_digit()) { return true }
+    if words[at - 1] is "soft" | "hard" and looks_like_amount(words[at]) { return true }
   }
 
   false
 }
 
-fn parse_region(words: [Str]) -> Region {
+fn Context.parse_region(self, words: [Str]) -> Region {
   if words.size < 5 { fail Problem.bad_region }
   ["soft", soft, "hard", hard] = words.last_items(4) else fail Problem.bad_region
 
@@ -86,7 +130,7 @@ fn parse_region(words: [Str]) -> Region {
   name = name_words.join(" ")
   if name.chars.any(c => c.is_unsafe_to_print()) { fail Problem.unsafe_name }
   if visible_part(name).is_empty() { fail Problem.bad_region }
-  Region { name, soft: parse_ticks(soft), hard: parse_ticks(hard) }
+  Region { name, soft: @parse_ticks(soft), hard: @parse_ticks(hard) }
 }
 
 fn Partial.add_region(edit self, take region: Region) {
@@ -95,24 +139,25 @@ fn Partial.add_region(edit self, take region: Region) {
   @regions.push(region)
 }
 
-fn Partial.add_line(edit self, line: Str) {
-  (content, _comment) = line.cut('#')
-  words = unicode.words(content).list()
-  keyword = words.first() else return
-  match keyword {
+fn Partial.add_line(edit self, line: Line, context: Context) {
+  match line.keyword {
+    "tick" => {
+      if @tick is not none { fail Problem.repeated }
+      @tick = parse_tick(line.words)
+    }
     "minimum" => {
       if @minimum is not none { fail Problem.repeated }
-      @minimum = Minimum.of(parse_setting(words[1..])) else fail Problem.zero_minimum
+      @minimum = Minimum.of(context.parse_setting(line.words)) else fail Problem.zero_minimum
     }
     "pause" => {
       if @pause is not none { fail Problem.repeated }
-      @pause = parse_setting(words[1..])
+      @pause = context.parse_setting(line.words)
     }
-    "region" => @add_region(parse_region(words[1..]))
+    "region" => @add_region(context.parse_region(line.words))
     "background" => {
       if @background is not none { fail Problem.repeated }
       @background = @regions.size
-      @add_region(parse_region(words[1..]))
+      @add_region(context.parse_region(line.words))
     }
     else => fail Problem.unknown_line
   }
@@ -124,19 +169,51 @@ fn is_line_break(c: Char) -> Bool {
   c is '\r' | '\u{b}' | '\u{c}' | '\u{85}' | '\u{2028}' | '\u{2029}'
 }
 
+fn read_lines(text: Str) -> List<Line> {
+  // `lines` also drops the byte-order mark that some editors begin a file with.
+  all_lines = text.lines().flat_map(line => unicode.split_where(line, is_line_break))
+  var lines = List<Line>()
+  for index, line in all_lines {
+    (content, _comment) = line.cut('#')
+    words = unicode.words(content).list()
+    keyword = words.first() else continue
+    lines.push(Line { number: index + 1, keyword, words: copy words[1..] })
+  }
+
+  lines
+}
+
 pub fn parse(text: Str) -> Recipe {
   claim never panics
   claim terminates
 
-  // `lines` also drops the byte-order mark that some editors begin a file with.
-  lines = text.lines().flat_map(line => unicode.split_where(line, is_line_break))
-  var partial = Partial {}
-  for index, line in lines {
-    partial.add_line(line) catch problem { fail Mistake { problem, line: index + 1 } }
+  lines = read_lines(text)
+  context = Context { tick: lines.first_where(line => line.keyword == "tick") }
+
+  // A line may find a mistake in a later one that it needs, so the first that's found needn't be
+  // the first in the recipe.
+  var partial = Partial {}, mistakes = List<LineMistake>()
+  for line in lines {
+    partial.add_line(line, context) catch e {
+      mistakes.push(match e {
+        Problem(problem) => LineMistake { problem, line: line.number }
+        LineMistake(elsewhere) => elsewhere
+      })
+    }
+  }
+
+  if mistakes.min_by(mistake => mistake.line) is some(first) {
+    fail Mistake { problem: first.problem, line: first.line }
   }
 
   minimum = partial.minimum else fail Mistake { problem: :missing_minimum }
   pause = partial.pause else fail Mistake { problem: :missing_pause }
   if partial.regions.is_empty() { fail Mistake { problem: :missing_region } }
-  Recipe { minimum, pause, regions: partial.regions, background: partial.background }
+  Recipe {
+    minimum,
+    pause,
+    regions: partial.regions,
+    background: partial.background,
+    tick: partial.tick,
+  }
 }

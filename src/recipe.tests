@@ -225,3 +225,75 @@ test "a name keeps the invisible characters that its script or its emoji needs" 
   name = each("نیم\u{200c}رخ", "sun ☀\u{fe0f}")
   expect parse("minimum 1\npause 1\nregion {name} soft 1 hard 1").regions[0].name == name
 }
+
+fn ticks_of(recipe: Recipe) -> List<(Ticks, Ticks)> {
+  recipe.regions.map(region => (region.soft, region.hard))
+}
+
+test "seconds and ticks may be mixed, wherever the tick line stands" {
+  var lines: List<Str> = ["minimum 0.2s", "pause 3s", "region a soft 14.2s hard 63"]
+  lines.insert(each(0..4), "tick 0.02s")
+  recipe = parse(lines.join("\n"))
+  expect recipe.minimum == 10 and recipe.pause == 150 and ticks_of(recipe) == [(710, 63)]
+  expect recipe.tick == seconds.read("0.02s")
+}
+
+test "any whole number of ticks can be written in seconds, and nothing in between" (
+  ticks: Ticks,
+  spare: u16,
+  between: u16,
+) {
+  tick = 2 + Int(spare)
+  length = ticks * tick
+  start = "tick {tick / 1000}.{(tick % 1000).zero_pad(3)}s\nminimum 1\nregion a soft 1 hard 1\n"
+  expect parse("{start}pause {length / 1000}.{(length % 1000).zero_pad(3)}s").pause == ticks
+
+  odd = length + 1 + between % (tick - 1)
+  expect parse("{start}pause {odd / 1000}.{(odd % 1000).zero_pad(3)}s") fails Mistake {
+    problem: :part_of_a_tick,
+    line: 4,
+  }
+}
+
+test "the tick line comes once, with one length in seconds above 0" {
+  expect problem_with(each("tick", "tick 1", "tick 0.1", "tick 0.1 s", "tick 1s 2s"))
+    == :bad_tick_line
+  expect problem_with(each("tick .1s", "tick 0.0001s", "tick -1s")) == :bad_seconds
+  expect problem_with(each("tick 0s", "tick 0.000s")) == :zero_tick
+  expect problem_with("tick 1s\n") is none
+  expect parse("tick 1s\ntick 1s") fails Mistake { problem: :repeated, line: 2 }
+}
+
+fn mistake_in(text: Str) -> Mistake? {
+  _ = parse(text) catch mistake { return mistake }
+  none
+}
+
+test "a mistake in seconds names the line that has them" {
+  (amount, problem) = each(
+    ("1.25s", Problem.part_of_a_tick),
+    ("1.2000s", Problem.bad_seconds),
+    ("429496729.6s", Problem.too_long),
+    ("1000000000000000000s", Problem.too_long),
+    ("99999999999999999999999999999999999999999s", Problem.too_long),
+  )
+  line = each("minimum X", "pause X", "region a soft X hard 1", "background a soft 1 hard X")
+  expect mistake_in("\n{line.replace("X", amount)}\ntick 0.1s") == Mistake { problem, line: 2 }
+  expect parse("\n{line.replace("X", "0s")}") fails Mistake { problem: :no_tick, line: 2 }
+}
+
+test "a minimum in seconds isn't 0 either" {
+  expect parse("tick 1s\nminimum 0.0s") fails Mistake { problem: :zero_minimum, line: 2 }
+}
+
+test "a bad tick line is blamed for itself, in its turn" {
+  expect parse("minimum 1s\ntick 0s\nsky") fails Mistake { problem: :zero_tick, line: 2 }
+  expect parse("minimum 1s\nsky\ntick 0s") fails Mistake { problem: :unknown_line, line: 2 }
+  expect parse("pause 1.5s\nsky\ntick 1s") fails Mistake { problem: :part_of_a_tick, line: 1 }
+}
+
+test "a name can't have a filter just before seconds" {
+  filter = each("soft", "hard")
+  expect problem_with("region a {filter} {each("8s", "14.2s")} soft 1 hard 2") == :extra_exposure
+  expect problem_with("region 1950s {filter} {each("s", "edges", "2nds")} soft 1 hard 2") is none
+}
