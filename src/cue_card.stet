@@ -3,6 +3,7 @@
 import unicode
 import ./recipe { Recipe }
 import ./rules { is_performable, total_light }
+import ./seconds
 import ./steps { Action, Exposure, Step }
 
 // A tool is either the paddle that shades a region, or the card that lets light onto it.
@@ -75,9 +76,11 @@ fn step_table(recipe: Recipe, steps: [Step]) -> Text {
   claim never panics
 
   var rows: List<List<Text>> = [["Step", "Ticks", "Action", "Filter", "Left hand", "Right hand"]]
+  if recipe.tick is not none { rows[0].insert(2, "Seconds") }
   var last: Exposure? = none
   for at, step in steps {
     var row: List<Text> = ["{at + 1}", "{step.ticks()}"]
+    if recipe.tick is some(tick) { row.push(seconds.show(step.ticks(), tick)) }
     if step is :expose(exposure) {
       row += exposure_cues(recipe, exposure)
       last = exposure
@@ -90,7 +93,8 @@ fn step_table(recipe: Recipe, steps: [Step]) -> Text {
     rows.push(row)
   }
 
-  unicode.format_table(rows, [:right, :right])
+  number_columns = if recipe.tick is none { 2 } else { 3 }
+  unicode.format_table(rows, List.filled(number_columns, unicode.Align.right))
 }
 
 fn totals_table(recipe: Recipe, steps: [Step]) -> Text {
@@ -140,6 +144,13 @@ fn warning(recipe: Recipe, steps: [Step]) -> Text {
   "Warning: tool on the background ({recipe.regions[background].name}) in {noun} {listed}\n"
 }
 
+fn title(recipe: Recipe, steps: [Step]) -> Text {
+  length = steps.sum(step => Int(step.ticks()))
+  var line = "Cue card: {steps.size.with_noun("step")}, {length.with_noun("tick")} in all"
+  if recipe.tick is some(tick) { line.add(" ({seconds.show(length, tick)}s)") }
+  line + "\n"
+}
+
 pub fn render(recipe: Recipe, steps: [Step]) -> Text {
   proved require is_performable(recipe, steps)
 
@@ -147,9 +158,6 @@ pub fn render(recipe: Recipe, steps: [Step]) -> Text {
   claim never panics except [prelude.Slice.sum, total_light]
   claim terminates
 
-  length = steps.sum(step => Int(step.ticks()))
-  title = "Cue card: {steps.size.with_noun("step")}, {length.with_noun("tick")} in all\n"
-  [title + warning(recipe, steps), step_table(recipe, steps), totals_table(recipe, steps)].join(
-    "\n"
-  )
+  heading = title(recipe, steps) + warning(recipe, steps)
+  [heading, step_table(recipe, steps), totals_table(recipe, steps)].join("\n")
 }

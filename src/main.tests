@@ -4,7 +4,7 @@ import server/scenarios {
   CommandResult, check_all_or_nothing, check_concurrent, read_file, read_file_bytes, run_command,
   write_file,
 }
-import ./printer { act_out }
+import ./printer { Extras, act_out }
 
 const street = """
   minimum 10
@@ -206,7 +206,7 @@ test "a program that the reader gets wrong exits with 4, and isn't saved" with s
 }
 
 // Expects just this card for the recipe, and just the card's steps in the saved program.
-fn expect_card(text: Str, card: Str) {
+fn expect_card(text: Str, card: Str, extras: Extras = Extras {}) {
   wanted = recipe.parse(text)
   region_names = wanted.regions.map(region => region.name)
   ticks = wanted.regions.map(region => (Int(region.soft), Int(region.hard)))
@@ -214,7 +214,7 @@ fn expect_card(text: Str, card: Str) {
     write_file("print.txt", text)
     expect run_command("print.txt --out print.timer") == CommandResult { stdout: card }
     saved = OldTimer.read(read_file_bytes("print.timer") else panic("the program was saved"))
-    expect saved.steps == act_out(card, region_names, ticks, wanted.background).steps
+    expect saved.steps == act_out(card, region_names, ticks, wanted.background, extras).steps
   })
 }
 
@@ -465,5 +465,38 @@ test "there's no warning if the recipe has no background" with scenarios {
       doorway           20          20           10          10
 
       """,
+  )
+}
+
+test "with a tick line the card has seconds, and its warning is still under the title"
+    with scenarios {
+  expect_card(
+    """
+      minimum 0.2s
+      pause 150
+      region face soft 200 hard 0
+      region hands soft 200 hard 0
+      background wet street soft 1201 hard 0
+      region doorway soft 200 hard 0
+      tick 0.02s
+      """,
+    """
+      Cue card: 4 steps, 1,501 ticks in all (30.02s)
+      Warning: tool on the background (wet street) in step 4
+
+      Step  Ticks  Seconds  Action    Filter       Left hand                Right hand
+         1    150     3.00  pause     put in soft
+         2    200     4.00  base      soft
+         3    150     3.00  pause                  get card for wet street
+         4   1001    20.02  addition  soft         add to wet street
+
+      Region      Soft wanted  Soft given  Hard wanted  Hard given
+      face                200         200            0           0
+      hands               200         200            0           0
+      wet street         1201        1201            0           0
+      doorway             200         200            0           0
+
+      """,
+    Extras { tick: (2, 2) },
   )
 }

@@ -1,4 +1,5 @@
 // A printer who has only the cue card, and does just what its words say. It calls none of the code.
+import decimal
 import ./steps { Exposure, Filter, Hands, Step, Ticks }
 
 type Tool = paddle(Text) | card(Text)
@@ -6,6 +7,15 @@ type Tool = paddle(Text) | card(Text)
 pub data Performance {
   steps: List<Step>,        // what the printer did
   paper: List<(Int, Int)>,  // the soft and hard light that fell on each region
+}
+
+// What the card should show beside the ticks.
+pub data Extras {
+  tick: (Int, decimal.Places)? = none,  // 0.02s is (2, 2)
+}
+
+fn Extras.seconds(self, ticks: Int) -> Text? {
+  @tick.map(((units, places)) => decimal.text(i128(ticks) * units, places))
 }
 
 type Printer {
@@ -131,6 +141,7 @@ pub fn act_out(
   names: [Text],
   wanted: [(Int, Int)],
   background: Size? = none,
+  extras: Extras = Extras {},
 ) -> Performance {
   [heading, step_table, totals_table] = card.split_text("\n\n").list() else {
     panic("a card has a title and two tables")
@@ -141,9 +152,11 @@ pub fn act_out(
   rows = step_table.lines()
   for at, line in rows[1..] {
     row = cells(rows[0], line)
-    [number, digits] = row[0].words().list() else panic("a row begins with two numbers")
+    numbers = row[0].words().list()
+    [number, digits, ..] = numbers else panic("a row begins with two numbers")
     expect number == "{at + 1}"
     ticks = Ticks(digits.to_int() else panic("ticks are a number"))
+    expect numbers[2..].join(" ") == (extras.seconds(ticks) else "")
     length += ticks
     if row[1] == "pause" {
       printer.pause(ticks, row[2], row[3], row[4])
@@ -153,7 +166,8 @@ pub fn act_out(
   }
 
   step_count = rows.size - 1
-  title = "Cue card: {step_count.with_noun("step")}, {length.with_noun("tick")} in all"
+  var title = "Cue card: {step_count.with_noun("step")}, {length.with_noun("tick")} in all"
+  if extras.seconds(length) is some(time) { title.add(" ({time}s)") }
   expect heading == ([title] + printer.warnings(background)).join("\n")
   totals = totals_table.lines()[1..].map(line => line.words().list().join(" "))
   expect totals == List.filled_by(names.size, at => {

@@ -1,6 +1,7 @@
+fn length_of(word: Str) -> Seconds { read(word) else panic("{word} is seconds") }
+
 fn ticks_in(word: Str, tick: Str) -> Text? {
-  length = read(word) else panic("{word} is seconds")
-  length.in_ticks(read(tick) else panic("{tick} is seconds")).map(ticks => ticks.decimal())
+  length_of(word).in_ticks(length_of(tick)).map(ticks => ticks.decimal())
 }
 
 test "seconds keep the decimals that they were written with" {
@@ -28,4 +29,24 @@ test "seconds may have more digits than a machine's numbers hold" {
   expect ticks_in("21{zeros}s", "3{zeros}s") == "7"
   expect ticks_in("21{zeros}.001s", "3{zeros}s") is none
   expect ticks_in("1{zeros}s", "0.001s") == "1{zeros}000"
+}
+
+test "ticks are shown with the tick's decimals, and no commas" {
+  expect show(1500, length_of("2s")) == "3000"
+  expect show(30, length_of("0.10s")) == "3.00"
+  expect show(7, length_of("0.001s")) == "0.007"
+  expect show(0, length_of("0.5s")) == "0.0"
+  expect show(4_294_967_295, length_of("100000000000000000000000000000.01s"))
+    == "429496729500000000000000000000042949672.95"
+}
+
+test "the seconds that are shown read back as the same ticks" (
+  ticks: Count,
+  units: Nat,
+  places: Places,
+) {
+  if units.is_zero() { return }
+  tick = Seconds { units, places }
+  shown = length_of("{show(ticks, tick)}s")
+  expect shown.places == places and shown.in_ticks(tick) == Nat.from_u64(u64(ticks))
 }
