@@ -500,3 +500,35 @@ test "with a tick line the card has seconds, and its warning is still under the 
     Extras { tick: (2, 2) },
   )
 }
+
+test "stops that come to less than the minimum are refused, and not lengthened" with scenarios {
+  with_tool(() => {
+    write_file(
+      "x",
+      "minimum 10\npause 30\nbackground street soft 120 hard 12\nregion lamp soft +0 hard -5\n",
+    )
+    expect run_command("x --out out") == refusal(
+      1,
+      "can't be arranged: lamp wants 1 tick through the hard filter, but no step may be shorter than 10",
+    )
+    expect read_file("out") == "the last program"
+  })
+}
+
+test "a mistake in seconds or stops exits with 2, and changes nothing" with scenarios {
+  with_tool(() => {
+    write_file("x", "tick 0.1s\nminimum 1s\npause 3s\nbackground street soft 12s hard 1.25s\n")
+    expect run_command("x --out out")
+      == refusal(2, "line 4: seconds have to be a whole number of ticks")
+
+    write_file(
+      "x",
+      "minimum 10\npause 30\nregion sky soft +1 hard +1/2\nbackground street soft 120 hard 0\n",
+    )
+    expect run_command("x --out out") == refusal(
+      2,
+      "line 3: the background has no light through this filter, so stops would give none",
+    )
+    expect read_file("out") == "the last program"
+  })
+}

@@ -1,12 +1,17 @@
 // What the printer wants, and how it's read from a recipe file.
 
 import unicode
+import ./rounding { Exact }
 import ./seconds { Seconds, is_digits }
 import ./steps { Filter, Ticks, max_ticks }
+import ./stops
 
 pub type Minimum = Int where 1 <= it <= max_ticks
 
 pub data Region { name: Text, soft: Ticks, hard: Ticks }
+
+// A region's exposures, just as they were typed.
+pub data Written { soft: Text, hard: Text }
 
 pub data Recipe {
   minimum: Minimum,  // the shortest step that the printer can perform
@@ -37,6 +42,11 @@ pub table Problem | message: Str {
   bad_seconds     | "seconds have to be digits with up to three decimals, and then s, as in `14.2s`"
   no_tick         | "seconds need a line such as `tick 0.1s`, for the length of one tick"
   part_of_a_tick  | "seconds have to be a whole number of ticks"
+  bad_stops       | "stops have to be written as `+1`, `-0.25` or `+4/3`, with at most two decimals"
+  extreme_stops   | "stops are at most 10 either way, and a denominator is from 1 to 100"
+  no_background   | "stops need a line such as `background street soft 120 hard 40` to count from"
+  own_stops       | "the background can't be in stops, since they're counted from it"
+  dark_background | "the background has no light through this filter, so stops would give none"
   too_long        | "this comes to more than 4294967295 ticks, the most that a step holds"
   zero_minimum    | "the minimum has to be at least 1 tick"
   repeated        | "an earlier line has already set this"
@@ -56,7 +66,7 @@ type LineMistake { problem: Problem, line: Int }
 type Line { number: Int, keyword: Str, words: List<Str> }
 
 // What amounts are worked out from. Its lines may come before or after those that need them.
-type Context { tick: Line? }
+type Context { tick: Line?, background: Line? }
 
 // What the lines so far have said.
 type Partial {
@@ -94,13 +104,46 @@ fn Context.count_ticks(self, word: Str) -> Size {
   Size.of(count.to_u64() else fail Problem.too_long) else fail Problem.too_long
 }
 
-fn Context.parse_ticks(self, word: Str) -> Ticks {
-  Ticks.of(@count_ticks(word)) else fail if is_digits(word) { Problem.bad_ticks } else { :too_long }
+fn excess_in(word: Str) -> Problem {
+  if is_digits(word) { :bad_ticks } else { :too_long }
 }
 
 fn Context.parse_setting(self, words: [Str]) -> Ticks {
   [word] = words else fail Problem.bad_setting
-  @parse_ticks(word)
+  Ticks.of(@count_ticks(word)) else fail excess_in(word)
+}
+
+// Splits what follows `region` or `background` into the name's words and the exposures.
+fn split_region(words: [Str]) -> ([Str], Written) {
+  if words.size < 5 { fail Problem.bad_region }
+  ["soft", soft, "hard", hard] = words.last_items(4) else fail Problem.bad_region
+  (words[..words.size - 4], Written { soft, hard })
+}
+
+// What stops count from. A mistake in it is blamed on the background's line.
+fn Context.background_ticks(self, filter: Filter) -> Size {
+  line = @background else fail Problem.no_background
+  {
+    (_name, written) = split_region(line.words)
+    word = if filter == :soft { written.soft } else { written.hard }
+    if stops.is_signed(word) { fail Problem.own_stops }
+    @count_ticks(word)
+  } catch Problem(problem) {
+    fail LineMistake { problem, line: line.number }
+  }
+}
+
+fn Context.exact_exposure(self, word: Str, filter: Filter) -> Exact {
+  if not stops.is_signed(word) { return Exact { ticks: @count_ticks(word) } }
+  if not stops.has_form(word) { fail Problem.bad_stops }
+  change = stops.read(word) else fail Problem.extreme_stops
+  ticks = @background_ticks(filter)
+  if ticks == 0 and change.numerator != 0 { fail Problem.dark_background }
+  Exact { ticks, stops: change }
+}
+
+fn Context.parse_exposure(self, word: Str, filter: Filter) -> Ticks {
+  rounding.nearest_tick(@exact_exposure(word, filter)) else fail excess_in(word)
 }
 
 // The name as it would look on the card, without characters such as a zero-width space.
@@ -109,7 +152,9 @@ fn visible_part(name: Str) -> Text {
   unicode.words(visible).join(" ")
 }
 
-fn looks_like_amount(word: Str) -> Bool { is_digits(word) or seconds.read(word) is not none }
+fn looks_like_amount(word: Str) -> Bool {
+  is_digits(word) or seconds.read(word) is not none or stops.has_form(word)
+}
 
 // Whether these words include an amount for a filter, such as `soft 180`.
 fn has_exposure(words: [Str]) -> Bool {
@@ -121,16 +166,14 @@ fn has_exposure(words: [Str]) -> Bool {
 }
 
 fn Context.parse_region(self, words: [Str]) -> Region {
-  if words.size < 5 { fail Problem.bad_region }
-  ["soft", soft, "hard", hard] = words.last_items(4) else fail Problem.bad_region
+  (name_words, Written { soft, hard }) = split_region(words)
 
   // The name is all the rest, so it would hide an exposure that's left over, or a whole region.
-  name_words = words[..words.size - 4]
   if has_exposure(name_words) { fail Problem.extra_exposure }
   name = name_words.join(" ")
   if name.chars.any(c => c.is_unsafe_to_print()) { fail Problem.unsafe_name }
   if visible_part(name).is_empty() { fail Problem.bad_region }
-  Region { name, soft: @parse_ticks(soft), hard: @parse_ticks(hard) }
+  Region { name, soft: @parse_exposure(soft, :soft), hard: @parse_exposure(hard, :hard) }
 }
 
 fn Partial.add_region(edit self, take region: Region) {
@@ -188,7 +231,10 @@ pub fn parse(text: Str) -> Recipe {
   claim terminates
 
   lines = read_lines(text)
-  context = Context { tick: lines.first_where(line => line.keyword == "tick") }
+  context = Context {
+    tick: lines.first_where(line => line.keyword == "tick"),
+    background: lines.first_where(line => line.keyword == "background"),
+  }
 
   // A line may find a mistake in a later one that it needs, so the first that's found needn't be
   // the first in the recipe.

@@ -102,7 +102,7 @@ test "a region needs a name and both exposures, in order" {
 }
 
 test "ticks are never rounded, wrapped or clamped" {
-  ticks = each("-1", "+1", "1.5", "1,5", "ten", "4294967296", "99999999999999999999")
+  ticks = each("1.5", "1,5", "ten", "4294967296", "99999999999999999999")
   expect problem_with("region a soft {ticks} hard 1") == :bad_ticks
   expect problem_with("region a soft 1 hard {ticks}") == :bad_ticks
 }
@@ -296,4 +296,64 @@ test "a name can't have a filter just before seconds" {
   filter = each("soft", "hard")
   expect problem_with("region a {filter} {each("8s", "14.2s")} soft 1 hard 2") == :extra_exposure
   expect problem_with("region 1950s {filter} {each("s", "edges", "2nds")} soft 1 hard 2") is none
+}
+
+test "stops count from the background through the same filter, wherever its line is" {
+  var lines: List<Str> = ["tick 0.1s", "minimum 1", "pause 1", "region a soft -1/3 hard +1"]
+  at = each(0..5)
+  lines.insert(at, "background b soft 14.2s hard 63")
+  expect ticks_of(parse(lines.join("\n")))
+    == if at < 4 { [(142, 63), (113, 126)] } else { [(113, 126), (142, 63)] }
+}
+
+test "stops need a background, and can't be for the background or a setting" {
+  amount = each("-1", "+1", "+0")
+  expect problem_with("region a soft {amount} hard 1") == :no_background
+  expect problem_with("region a soft 1 hard {amount}") == :no_background
+  expect problem_with("background a soft {amount} hard 1") == :own_stops
+  expect problem_with("background a soft 1 hard {amount}") == :own_stops
+  expect mistake_in("{each("minimum", "pause")} {amount}\nbackground a soft 1 hard 1")
+    == Mistake { problem: :bad_ticks, line: 1 }
+}
+
+test "a mistake in stops names the line that has them" {
+  (exposures, problem) = each(
+    ("soft +1s hard 0", Problem.bad_stops),
+    ("soft -11 hard 0", Problem.extreme_stops),
+    ("soft +1/100 hard 0", Problem.too_long),
+    ("soft +0 hard +1/2", Problem.dark_background),
+    ("soft +0 hard -0.01", Problem.dark_background),
+  )
+  expect mistake_in("\nregion a {exposures}\nbackground b soft 4294967295 hard 0")
+    == Mistake { problem, line: 2 }
+}
+
+test "zero stops from no light are no light, however they're written" {
+  zero = each("+0", "-0", "+0.00", "-0/7")
+  text = "minimum 1\npause 1\nbackground a soft 0 hard 5\nregion b soft {zero} hard {zero}"
+  expect ticks_of(parse(text)) == [(0, 5), (0, 5)]
+}
+
+test "a bad background is blamed for itself, and not the stops before it" {
+  (exposures, problem) = each(
+    ("soft 1", Problem.bad_region),
+    ("soft ten hard 1", Problem.bad_ticks),
+    ("soft 1s hard 1", Problem.no_tick),
+    ("soft +1 hard 1", Problem.own_stops),
+  )
+  start = "region a soft +1 hard +1\n"
+  expect mistake_in("{start}background b {exposures}") == Mistake { problem, line: 2 }
+  expect mistake_in("{start}sky\nbackground b {exposures}")
+    == Mistake { problem: :unknown_line, line: 2 }
+}
+
+test "a name can't have a filter just before stops" {
+  filter = each("soft", "hard")
+  for amount in ["+1", "-0.25", "+4/3", "+11"] {
+    expect problem_with("region a {filter} {amount} soft 1 hard 2") == :extra_exposure
+  }
+
+  for word in ["-", "-focus", "+ edge", "1/2"] {
+    expect problem_with("region +1 {filter} {word} soft 1 hard 2") is none
+  }
 }
