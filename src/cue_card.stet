@@ -97,17 +97,26 @@ fn step_table(recipe: Recipe, steps: [Step]) -> Text {
   unicode.format_table(rows, List.filled(number_columns, unicode.Align.right))
 }
 
+// What was written through each filter goes just before the ticks that it came to.
+fn add_written(edit row: List<Text>, soft: Str, hard: Str) {
+  row.insert(3, hard)
+  row.insert(1, soft)
+}
+
 fn totals_table(recipe: Recipe, steps: [Step]) -> Text {
   var rows: List<List<Text>> = [
     ["Region", "Soft wanted", "Soft given", "Hard wanted", "Hard given"],
   ]
+  if not recipe.written.is_empty() { add_written(edit rows[0], "Soft written", "Hard written") }
   for at, region in recipe.regions {
     soft = total_light(steps, at, :soft)
     hard = total_light(steps, at, :hard)
-    rows.push([region.name, "{region.soft}", "{soft}", "{region.hard}", "{hard}"])
+    var row: List<Text> = [region.name, "{region.soft}", "{soft}", "{region.hard}", "{hard}"]
+    if recipe.written.get(at) is some(written) { add_written(edit row, written.soft, written.hard) }
+    rows.push(row)
   }
 
-  unicode.format_table(rows, [:left, :right, :right, :right, :right])
+  unicode.format_table(rows, [:left, :right, :right, :right, :right, :right, :right])
 }
 
 spec fn has_tool_on(step: Step, region: Int) -> Bool {

@@ -532,3 +532,70 @@ test "a mistake in seconds or stops exits with 2, and changes nothing" with scen
     expect read_file("out") == "the last program"
   })
 }
+
+test "the totals show the seconds and stops that were written" with scenarios {
+  expect_card(
+    """
+      tick 0.1s
+      minimum 1s
+      pause 3s
+      background street  soft 14.2s  hard 6.3s
+      region face        soft -1/3   hard +0
+      region sky         soft +1     hard 8s
+      """,
+    """
+      Cue card: 10 steps, 514 ticks in all (51.4s)
+
+      Step  Ticks  Seconds  Action    Filter       Left hand            Right hand
+         1     30      3.0  pause     put in soft  get paddle for face
+         2     29      2.9  base      soft         shade face
+         3     30      3.0  pause                  put down
+         4    113     11.3  base      soft
+         5     30      3.0  pause                  get card for sky
+         6    142     14.2  addition  soft         add to sky
+         7     30      3.0  pause     put in hard  put down
+         8     63      6.3  base      hard
+         9     30      3.0  pause                  get card for sky
+        10     17      1.7  addition  hard         add to sky
+
+      Region  Soft written  Soft wanted  Soft given  Hard written  Hard wanted  Hard given
+      street         14.2s          142         142          6.3s           63          63
+      face            -1/3          113         113            +0           63          63
+      sky               +1          284         284            8s           80          80
+
+      """,
+    Extras { tick: (1, 1), written: [("14.2s", "6.3s"), ("-1/3", "+0"), ("+1", "8s")] },
+  )
+}
+
+test "stops need no tick line, and may come before the background" with scenarios {
+  expect_card(
+    """
+      minimum 10
+      pause 30
+      region coat soft -1 hard +0
+      region left edge soft +0.75 hard 25
+      background quay soft 45 hard 0
+      """,
+    """
+      Cue card: 8 steps, 221 ticks in all
+
+      Step  Ticks  Action    Filter       Left hand               Right hand
+         1     30  pause     put in soft  get paddle for coat
+         2     22  base      soft         shade coat
+         3     30  pause                  put down
+         4     23  base      soft
+         5     30  pause                  get card for left edge
+         6     31  addition  soft         add to left edge
+         7     30  pause     put in hard  keep
+         8     25  addition  hard         add to left edge
+
+      Region     Soft written  Soft wanted  Soft given  Hard written  Hard wanted  Hard given
+      coat                 -1           23          23            +0            0           0
+      left edge         +0.75           76          76            25           25          25
+      quay                 45           45          45             0            0           0
+
+      """,
+    Extras { written: [("-1", "+0"), ("+0.75", "25"), ("45", "0")] },
+  )
+}

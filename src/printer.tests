@@ -12,6 +12,7 @@ pub data Performance {
 // What the card should show beside the ticks.
 pub data Extras {
   tick: (Int, decimal.Places)? = none,  // 0.02s is (2, 2)
+  written: List<(Text, Text)> = [],
 }
 
 fn Extras.seconds(self, ticks: Int) -> Text? {
@@ -172,7 +173,12 @@ pub fn act_out(
   totals = totals_table.lines()[1..].map(line => line.words().list().join(" "))
   expect totals == List.filled_by(names.size, at => {
     (soft, hard) = printer.done.paper[at]
-    "{names[at]} {wanted[at].0} {soft} {wanted[at].1} {hard}"
+    if extras.written.is_empty() {
+      "{names[at]} {wanted[at].0} {soft} {wanted[at].1} {hard}"
+    } else {
+      (soft_written, hard_written) = extras.written[at]
+      "{names[at]} {soft_written} {wanted[at].0} {soft} {hard_written} {wanted[at].1} {hard}"
+    }
   })
 
   printer.done

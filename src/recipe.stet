@@ -17,8 +17,9 @@ pub data Recipe {
   minimum: Minimum,  // the shortest step that the printer can perform
   pause: Ticks,      // how long the printer needs to change tools
   regions: List<Region>,
-  background: Size? = none,  // the position of a region to keep tools off, if that can be done
-  tick: Seconds? = none,     // one tick's length
+  background: Size? = none,     // the position of a region to keep tools off, if that can be done
+  tick: Seconds? = none,        // one tick's length
+  written: List<Written> = [],  // one for each region, or none if they'd all just repeat its ticks
 }
 
 // A pause is a step too, so it's never shorter than the minimum.
@@ -74,6 +75,7 @@ type Partial {
   minimum: Minimum? = none,
   pause: Ticks? = none,
   regions: List<Region> = [],
+  written: List<Written> = [],
   background: Size? = none,
   name_keys: Set<Text> = Set(),
 }
@@ -165,21 +167,25 @@ fn has_exposure(words: [Str]) -> Bool {
   false
 }
 
-fn Context.parse_region(self, words: [Str]) -> Region {
-  (name_words, Written { soft, hard }) = split_region(words)
+fn Context.parse_region(self, words: [Str]) -> (Region, Written) {
+  (name_words, written) = split_region(words)
 
   // The name is all the rest, so it would hide an exposure that's left over, or a whole region.
   if has_exposure(name_words) { fail Problem.extra_exposure }
   name = name_words.join(" ")
   if name.chars.any(c => c.is_unsafe_to_print()) { fail Problem.unsafe_name }
   if visible_part(name).is_empty() { fail Problem.bad_region }
-  Region { name, soft: @parse_exposure(soft, :soft), hard: @parse_exposure(hard, :hard) }
+  soft = @parse_exposure(written.soft, :soft)
+  hard = @parse_exposure(written.hard, :hard)
+  (Region { name, soft, hard }, written)
 }
 
-fn Partial.add_region(edit self, take region: Region) {
+fn Partial.add_region(edit self, words: [Str], context: Context) {
+  (region, written) = context.parse_region(words)
   key = unicode.name_key(visible_part(region.name))
   if not @name_keys.add(key) { fail Problem.repeated_name }
   @regions.push(region)
+  @written.push(written)
 }
 
 fn Partial.add_line(edit self, line: Line, context: Context) {
@@ -196,11 +202,11 @@ fn Partial.add_line(edit self, line: Line, context: Context) {
       if @pause is not none { fail Problem.repeated }
       @pause = context.parse_setting(line.words)
     }
-    "region" => @add_region(context.parse_region(line.words))
+    "region" => @add_region(line.words, context)
     "background" => {
       if @background is not none { fail Problem.repeated }
       @background = @regions.size
-      @add_region(context.parse_region(line.words))
+      @add_region(line.words, context)
     }
     else => fail Problem.unknown_line
   }
@@ -255,11 +261,13 @@ pub fn parse(text: Str) -> Recipe {
   minimum = partial.minimum else fail Mistake { problem: :missing_minimum }
   pause = partial.pause else fail Mistake { problem: :missing_pause }
   if partial.regions.is_empty() { fail Mistake { problem: :missing_region } }
+  is_in_ticks = partial.written.all(written => is_digits(written.soft) and is_digits(written.hard))
   Recipe {
     minimum,
     pause,
     regions: partial.regions,
     background: partial.background,
     tick: partial.tick,
+    written: if is_in_ticks { [] } else { partial.written },
   }
 }

@@ -357,3 +357,13 @@ test "a name can't have a filter just before stops" {
     expect problem_with("region +1 {filter} {word} soft 1 hard 2") is none
   }
 }
+
+test "exposures are kept just as they were typed, if any is in seconds or stops" {
+  start = "tick 1s\nminimum 1s\npause 1s\nbackground a soft 007 hard 7\nregion b "
+  expect parse(start + "soft 7 hard 7").written.is_empty()
+
+  other = each("07.0s", "+0.00", "-2/6")
+  (soft, hard) = each((other, "1"), ("1", other))
+  expect parse(start + "soft {soft} hard {hard}").written
+    == [Written { soft: "007", hard: "7" }, Written { soft, hard }]
+}
