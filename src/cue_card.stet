@@ -157,6 +157,7 @@ fn title(recipe: Recipe, steps: [Step]) -> Text {
   length = steps.sum(step => Int(step.ticks()))
   var line = "Cue card: {steps.size.with_noun("step")}, {length.with_noun("tick")} in all"
   if recipe.tick is some(tick) { line.add(" ({seconds.show(length, tick)}s)") }
+  if recipe.scale is some(percent) { line.add(", scaled to {percent}%") }
   line + "\n"
 }
 

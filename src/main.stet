@@ -1,4 +1,4 @@
-// darkroom RECIPE --out PROGRAM
+// darkroom RECIPE --out PROGRAM [--scale PERCENT]
 //
 // Plans a recipe, saves the timer program, and prints its cue card.
 import cli
@@ -9,6 +9,7 @@ import ./layout { holds_program }
 import ./old_timer { OldTimer }
 import ./planner { TooBrief, Unprintable }
 import ./recipe { Mistake, Recipe }
+import ./rounding { Percent }
 import ./rules
 import ./steps { Program, Step }
 import ./writer
@@ -17,9 +18,27 @@ import ./writer
 data Options {
   recipe: cli.File,
   out: cli.File,  // where to save the timer program
+  scale: Scale?,  // multiply every exposure, as in 92%
 }
 
-Options is cli.Cli { recipe as "RECIPE", out as "-o --out PROGRAM" }
+Options is cli.Cli {
+  recipe as "RECIPE", out as "-o --out PROGRAM", scale as "--scale PERCENT"
+}
+
+type Scale { percent: Percent }
+
+Scale is Shown {
+  fn text(self) -> Text { "{@percent}%" }
+}
+
+Scale is FromText {
+  misfit = "must be a whole percentage from 1% to 10000%"
+
+  fn read(text: Str) -> Scale? {
+    digits = try text.strip_suffix("%")
+    Scale { percent: try Percent.of(try digits.parse_digits(10)) }
+  }
+}
 
 table Trouble | exit_code: u8 {
   unprintable | 1
@@ -36,16 +55,16 @@ fn unsaved(cause: io.Error) -> Failure {
   failure(:lost_output, "couldn't save the program: {cause}")
 }
 
-fn read_recipe(path: Path) -> Recipe {
+fn read_recipe(path: Path, scale: Percent?) -> Recipe {
   claim before io.read_text(source, _) { source == path }
-  claim before recipe.parse(parsed) {
-    any io.read_text(_, _) returned text { text == parsed }
+  claim before recipe.parse(parsed, used) {
+    used == scale and any io.read_text(_, _) returned text { text == parsed }
   }
 
   claim if succeeds { recipe.parse returned result }
 
   text = io.read_text(path) catch e { fail failure(:bad_input, "{e}") }
-  recipe.parse(text) catch Mistake { problem, line } {
+  recipe.parse(text, scale) catch Mistake { problem, line } {
     place = if line is some(number) { "line {number}: " } else { "" }
     fail failure(:bad_input, "{place}{problem.message}")
   }
@@ -117,10 +136,10 @@ fn refuse_if_in_use(recipe_path: Path, out: Path) {
   }
 }
 
-fn run(recipe_path: Path, out: Path) {
+fn run(recipe_path: Path, out: Path, scale: Percent?) {
   // There's one recipe, and it's the one that is planned, checked and named on the card.
   claim read_recipe.calls.size <= 1
-  claim before read_recipe(path) { path == recipe_path }
+  claim before read_recipe(path, used) { path == recipe_path and used == scale }
   claim before write_program(planned) { read_recipe returned planned }
   claim before read_back(checked, _) { read_recipe returned checked }
   claim before cue_card.render(named, _) { read_recipe returned named }
@@ -153,7 +172,7 @@ fn run(recipe_path: Path, out: Path) {
     io.save returned _ and any cue_card.render(_, _) returned card { io.printed() == card.bytes }
   }
 
-  wanted = read_recipe(recipe_path)
+  wanted = read_recipe(recipe_path, scale)
   refuse_if_in_use(recipe_path, out) catch io.Error(e) { fail unsaved(e) }
   bytes = write_program(wanted)
   card = cue_card.render(wanted, read_back(wanted, bytes))
@@ -164,9 +183,11 @@ fn run(recipe_path: Path, out: Path) {
 }
 
 fn main() -> u8 {
-  claim before run(recipe_path, out) {
+  claim before run(recipe_path, out, scale) {
     any cli.read<Options>(_, _, _, _, _) returned options {
-      recipe_path == options.recipe.path() and out == options.out.path()
+      recipe_path == options.recipe.path()
+        and out == options.out.path()
+        and scale == options.scale?.percent
     }
   }
 
@@ -187,7 +208,11 @@ fn main() -> u8 {
   claim if run called { result <= 4 }
 
   options = cli.read<Options>("darkroom") catch e { return cli.report(e) }
-  run(options.recipe.path(), options.out.path()) catch Failure { trouble, messages } {
+  run(
+    options.recipe.path(),
+    options.out.path(),
+    options.scale?.percent,
+  ) catch Failure { trouble, messages } {
     for message in messages { Log.line("darkroom: {system.unquoted_line(message)}") }
     return trouble.exit_code
   }

@@ -207,12 +207,13 @@ test "a program that the reader gets wrong exits with 4, and isn't saved" with s
 
 // Expects just this card for the recipe, and just the card's steps in the saved program.
 fn expect_card(text: Str, card: Str, extras: Extras = Extras {}) {
-  wanted = recipe.parse(text)
+  wanted = recipe.parse(text, extras.scale.map(percent => Percent(percent)))
+  option = extras.scale.map(percent => " --scale {percent}%") else ""
   region_names = wanted.regions.map(region => region.name)
   ticks = wanted.regions.map(region => (Int(region.soft), Int(region.hard)))
   with_tool(() => {
     write_file("print.txt", text)
-    expect run_command("print.txt --out print.timer") == CommandResult { stdout: card }
+    expect run_command("print.txt --out print.timer{option}") == CommandResult { stdout: card }
     saved = OldTimer.read(read_file_bytes("print.timer") else panic("the program was saved"))
     expect saved.steps == act_out(card, region_names, ticks, wanted.background, extras).steps
   })
@@ -598,4 +599,84 @@ test "stops need no tick line, and may come before the background" with scenario
       """,
     Extras { written: [("-1", "+0"), ("+0.75", "25"), ("45", "0")] },
   )
+}
+
+test "a scaled card says so, after the whole time" with scenarios {
+  expect_card(
+    """
+      tick 0.1s
+      minimum 1s
+      pause 3s
+      background street  soft 14.2s  hard 6.3s
+      region face        soft -1/3   hard +0
+      region sky         soft +1     hard 8s
+      """,
+    """
+      Cue card: 10 steps, 485 ticks in all (48.5s), scaled to 92%
+
+      Step  Ticks  Seconds  Action    Filter       Left hand            Right hand
+         1     30      3.0  pause     put in soft  get paddle for face
+         2     27      2.7  base      soft         shade face
+         3     30      3.0  pause                  put down
+         4    104     10.4  base      soft
+         5     30      3.0  pause                  get card for sky
+         6    130     13.0  addition  soft         add to sky
+         7     30      3.0  pause     put in hard  put down
+         8     58      5.8  base      hard
+         9     30      3.0  pause                  get card for sky
+        10     16      1.6  addition  hard         add to sky
+
+      Region  Soft written  Soft wanted  Soft given  Hard written  Hard wanted  Hard given
+      street         14.2s          131         131          6.3s           58          58
+      face            -1/3          104         104            +0           58          58
+      sky               +1          261         261            8s           74          74
+
+      """,
+    Extras { tick: (1, 1), scale: 92, written: [("14.2s", "6.3s"), ("-1/3", "+0"), ("+1", "8s")] },
+  )
+}
+
+test "a recipe in ticks may be scaled too, and a half goes up" with scenarios {
+  expect_card(
+    """
+      minimum 10
+      pause 30
+      region street soft 45 hard 0
+      region sky soft 85 hard 15
+      """,
+    """
+      Cue card: 6 steps, 161 ticks in all, scaled to 70%
+
+      Step  Ticks  Action    Filter       Left hand         Right hand
+         1     30  pause     put in soft
+         2     32  base      soft
+         3     30  pause                  get card for sky
+         4     28  addition  soft         add to sky
+         5     30  pause     put in hard  keep
+         6     11  addition  hard         add to sky
+
+      Region  Soft written  Soft wanted  Soft given  Hard written  Hard wanted  Hard given
+      street            45           32          32             0            0           0
+      sky               85           60          60            15           11          11
+
+      """,
+    Extras { scale: 70, written: [("45", "0"), ("85", "15")] },
+  )
+}
+
+test "a scale is a whole percentage from 1% to 10000%" with scenarios {
+  with_tool(() => {
+    write_file("x", "minimum 1\npause 1\nregion a soft 100 hard 0")
+    for scale in ["0%", "10001%", "92", "92.5%", "92.0%", "+92%", "-92%", "%", "92%%", "1e2%", ""] {
+      expect run_command("x -o out --scale={scale}")
+        == refusal(2, "--scale must be a whole percentage from 1% to 10000% (see --help)")
+      expect read_file("out") == "the last program"
+    }
+
+    for percent in [1, 100, 10_000] {
+      card = run_command("x -o out --scale {percent}%").stdout
+      expect card.lines()[0].ends_with(" in all, scaled to {percent}%")
+      expect card.lines().last()?.words().list().join(" ") == "a 100 {percent} {percent} 0 0 0"
+    }
+  })
 }

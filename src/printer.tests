@@ -12,6 +12,7 @@ pub data Performance {
 // What the card should show beside the ticks.
 pub data Extras {
   tick: (Int, decimal.Places)? = none,  // 0.02s is (2, 2)
+  scale: Int? = none,
   written: List<(Text, Text)> = [],
 }
 
@@ -169,6 +170,7 @@ pub fn act_out(
   step_count = rows.size - 1
   var title = "Cue card: {step_count.with_noun("step")}, {length.with_noun("tick")} in all"
   if extras.seconds(length) is some(time) { title.add(" ({time}s)") }
+  if extras.scale is some(percent) { title.add(", scaled to {percent}%") }
   expect heading == ([title] + printer.warnings(background)).join("\n")
   totals = totals_table.lines()[1..].map(line => line.words().list().join(" "))
   expect totals == List.filled_by(names.size, at => {

@@ -1,7 +1,7 @@
 // What the printer wants, and how it's read from a recipe file.
 
 import unicode
-import ./rounding { Exact }
+import ./rounding { Exact, Percent }
 import ./seconds { Seconds, is_digits }
 import ./steps { Filter, Ticks, max_ticks }
 import ./stops
@@ -19,6 +19,7 @@ pub data Recipe {
   regions: List<Region>,
   background: Size? = none,     // the position of a region to keep tools off, if that can be done
   tick: Seconds? = none,        // one tick's length
+  scale: Percent? = none,       // what the regions' ticks have already been scaled to
   written: List<Written> = [],  // one for each region, or none if they'd all just repeat its ticks
 }
 
@@ -67,7 +68,7 @@ type LineMistake { problem: Problem, line: Int }
 type Line { number: Int, keyword: Str, words: List<Str> }
 
 // What amounts are worked out from. Its lines may come before or after those that need them.
-type Context { tick: Line?, background: Line? }
+type Context { tick: Line?, background: Line?, scale: Percent? }
 
 // What the lines so far have said.
 type Partial {
@@ -106,13 +107,14 @@ fn Context.count_ticks(self, word: Str) -> Size {
   Size.of(count.to_u64() else fail Problem.too_long) else fail Problem.too_long
 }
 
-fn excess_in(word: Str) -> Problem {
-  if is_digits(word) { :bad_ticks } else { :too_long }
+// What's wrong with an amount that comes to more than a step holds.
+fn Context.excess_in(self, word: Str) -> Problem {
+  if is_digits(word) and @scale is none { :bad_ticks } else { :too_long }
 }
 
 fn Context.parse_setting(self, words: [Str]) -> Ticks {
   [word] = words else fail Problem.bad_setting
-  Ticks.of(@count_ticks(word)) else fail excess_in(word)
+  Ticks.of(@count_ticks(word)) else fail @excess_in(word)
 }
 
 // Splits what follows `region` or `background` into the name's words and the exposures.
@@ -136,16 +138,17 @@ fn Context.background_ticks(self, filter: Filter) -> Size {
 }
 
 fn Context.exact_exposure(self, word: Str, filter: Filter) -> Exact {
-  if not stops.is_signed(word) { return Exact { ticks: @count_ticks(word) } }
+  percent: Percent = @scale else 100
+  if not stops.is_signed(word) { return Exact { ticks: @count_ticks(word), percent } }
   if not stops.has_form(word) { fail Problem.bad_stops }
   change = stops.read(word) else fail Problem.extreme_stops
   ticks = @background_ticks(filter)
   if ticks == 0 and change.numerator != 0 { fail Problem.dark_background }
-  Exact { ticks, stops: change }
+  Exact { ticks, stops: change, percent }
 }
 
 fn Context.parse_exposure(self, word: Str, filter: Filter) -> Ticks {
-  rounding.nearest_tick(@exact_exposure(word, filter)) else fail excess_in(word)
+  rounding.nearest_tick(@exact_exposure(word, filter)) else fail @excess_in(word)
 }
 
 // The name as it would look on the card, without characters such as a zero-width space.
@@ -232,7 +235,7 @@ fn read_lines(text: Str) -> List<Line> {
   lines
 }
 
-pub fn parse(text: Str) -> Recipe {
+pub fn parse(text: Str, scale: Percent? = none) -> Recipe {
   claim never panics
   claim terminates
 
@@ -240,6 +243,7 @@ pub fn parse(text: Str) -> Recipe {
   context = Context {
     tick: lines.first_where(line => line.keyword == "tick"),
     background: lines.first_where(line => line.keyword == "background"),
+    scale,
   }
 
   // A line may find a mistake in a later one that it needs, so the first that's found needn't be
@@ -268,6 +272,7 @@ pub fn parse(text: Str) -> Recipe {
     regions: partial.regions,
     background: partial.background,
     tick: partial.tick,
-    written: if is_in_ticks { [] } else { partial.written },
+    scale,
+    written: if is_in_ticks and scale is none { [] } else { partial.written },
   }
 }

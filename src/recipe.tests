@@ -367,3 +367,26 @@ test "exposures are kept just as they were typed, if any is in seconds or stops"
   expect parse(start + "soft {soft} hard {hard}").written
     == [Written { soft: "007", hard: "7" }, Written { soft, hard }]
 }
+
+test "the scale multiplies every form of exposure, and neither setting" {
+  text = "tick 1s\nminimum 10\npause 30s\nbackground a soft 45 hard 15s\nregion b soft +1 hard 0"
+  recipe = parse(text, 70)
+  expect recipe.minimum == 10 and recipe.pause == 30
+
+  // Twice the background's rounded ticks would be 64.
+  expect ticks_of(recipe) == [(32, 11), (63, 0)]
+}
+
+test "the limit on an exposure is on the ticks that it comes to" {
+  start = "tick 1s\nminimum 1\npause 1\nbackground a "
+  expect ticks_of(parse(start + "soft 8589934590 hard 8589934589s", 50)) == [(max_ticks, max_ticks)]
+  expect parse(start + "soft 1 hard 8589934591", 50) fails Mistake { problem: :too_long, line: 4 }
+  expect parse(start + "soft 2147483648 hard 1", 200) fails Mistake { problem: :too_long, line: 4 }
+}
+
+test "no scale makes part of a tick right" {
+  expect parse("tick 0.1s\nregion a soft 1.25s hard 0", 200) fails Mistake {
+    problem: :part_of_a_tick,
+    line: 2,
+  }
+}
