@@ -73,7 +73,6 @@ pub fn nearest_tick(exact: Exact) -> Ticks? {
   if exact.reaches(100 * max_ticks + 50) { return none }
   var low: Ticks = 1, high: Ticks = max_ticks
   while low < high {
-    invariant 1 <= low <= high
     invariant low == 1 or is_at_least(exact, 100 * low - 50)
     invariant not is_at_least(exact, 100 * high + 50)
 

@@ -88,6 +88,7 @@ fn digits_of(number: Nat) -> Text {
 
   var high = number, low = ""
   loop {
+    // Digits move from the end of `high` to the front of `low`, until the rest fit in 64 bits.
     invariant decimal(high.value()) + low == decimal(number.value())
     decreases high.value()
 
