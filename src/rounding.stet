@@ -70,6 +70,7 @@ pub fn nearest_tick(exact: Exact) -> Ticks? {
   claim (result == 0) == (exact.ticks == 0)
 
   if exact.ticks == 0 { return 0 }
+  if exact.stops == no_stops and exact.percent == 100 { return Ticks.of(exact.ticks) }
   if exact.reaches(100 * max_ticks + 50) { return none }
   var low: Ticks = 1, high: Ticks = max_ticks
   while low < high {
