@@ -24,7 +24,7 @@ That saves the program, for this recipe:
     region sky         soft 180  hard 40
 
 `minimum` is the shortest step that you can perform, and `pause` is how long you need to change
-tools. All numbers are timer ticks. The regions together are the whole print. One of them may be
+tools. Bare numbers are timer ticks. The regions together are the whole print. One of them may be
 the `background`, which the planner tries to keep tools off. The cue card goes to standard output:
 
     Cue card: 12 steps, 415 ticks in all
@@ -54,6 +54,43 @@ code is still 0, and nothing goes to standard error.
 
     Warning: tool on the background (street) in steps 4, 8
 
+### Seconds, stops and scaling
+    tick 0.1s
+    minimum 1s
+    pause 3s
+    background street  soft 14.2s  hard 6.3s
+    region face        soft -1/3   hard +0
+    region sky         soft +1     hard 8s
+
+- **Seconds** have up to three decimals, and have to be a whole number of ticks. They need the
+  `tick` line, which gives one tick's length and may come anywhere.
+- **Stops** begin with `+` or `-`, and mean the background's exposure through that filter, times 2
+  to that power. Write them as `+1`, `-0.25` or `+4/3`, with up to two decimals or a denominator up
+  to 100, and at most 10 either way. Where the background has no light, they have to be zero.
+- **`--scale`** multiplies every exposure by a whole percentage from `1%` to `10000%`, and leaves the
+  minimum and the pause alone.
+
+Each exposure is worked out exactly, and then taken once to the nearest tick. A half goes up, and
+anything above 0 comes to at least 1. One that comes to less than the minimum is refused.
+
+    tmp/main examples/stops.txt --out tmp/stops.timer --scale 92%
+
+The card has seconds if there's a `tick` line. It shows the exposures as you wrote them if any is in
+seconds or stops, or if there's a scale:
+
+    Cue card: 10 steps, 485 ticks in all (48.5s), scaled to 92%
+
+    Step  Ticks  Seconds  Action    Filter       Left hand            Right hand
+       1     30      3.0  pause     put in soft  get paddle for face
+       2     27      2.7  base      soft         shade face
+       …
+
+    Region  Soft written  Soft wanted  Soft given  Hard written  Hard wanted  Hard given
+    street         14.2s          131         131          6.3s           58          58
+    face            -1/3          104         104            +0           58          58
+    sky               +1          261         261            8s           74          74
+
+### Exit codes
 | Exit code | Meaning |
 |-|-|
 | 1 | The recipe can't be arranged. Each exposure that's in the way is named. |
@@ -63,6 +100,17 @@ code is still 0, and nothing goes to standard error.
 
 ## How sure it is
 ### Proved
+**Of the arithmetic,** for numbers once they have been read:
+- Given some ticks, stops and a scale, the tick that's chosen is the nearest to their exact product.
+  A half goes up, some light never comes to 0, and no light stays 0. None is chosen just when the
+  nearest is above 4,294,967,295.
+- Seconds are turned into exactly their ticks, and into none just when that isn't a whole number.
+- The digits that are written for some ticks are exactly those ticks times the tick's length, with
+  as many decimals as it has.
+
+That these are given the right numbers, and that their answers reach the plan and the card, is only
+tested.
+
 **Of the plan,** for any recipe once it has been read (src/rules.stet has the terms):
 - Each region gets exactly its ticks through each filter.
 - No step is shorter than the minimum. Each exposure follows one pause, which is as long as you
@@ -89,7 +137,8 @@ warning is made just when the steps have a tool on the background, and the list 
 it has just those steps, in order. Putting these into the card's text is only tested.
 
 **Of the command:**
-- The recipe that's planned, checked and named on the card is the one parsed from RECIPE.
+- The recipe that's planned, checked and named on the card is the one parsed from RECIPE, with the
+  scale from the command line.
 - Only the plan's bytes are saved, only to `--out`, and only once they've passed the check below and
   `--out` has been found not to be the recipe. No other file is changed, so a refusal changes none.
 - The card is made from the steps that the old reader found in those bytes. It's printed only after
@@ -110,6 +159,9 @@ that its counts fit in 32 bits.
 
 ### Only tested
 - **Parsing,** that is, that the recipe which is read is the one that you wrote.
+- **That a recipe in seconds and stops, or with a scale, saves the same bytes as one in ticks.**
+  test/amounts.py works out the ticks of 300 drawn recipes by itself, and runs the built program on
+  both forms. It also checks each card's seconds against the saved ticks.
 - **The card's words, totals and layout.** A simulated printer who has only the card acts it out,
   for every change between two exposures of three regions, and for drawn recipes through the whole
   command. That has to give the saved steps and the recipe's light, with a hand free for each change
@@ -134,4 +186,5 @@ that its counts fit in 32 bits.
   for a bad command line, and that a failed save, or two at once, leaves one whole program.
 
 A plan is the quickest of those that are tried, and may not be the quickest there is. A hundred
-regions take under a tenth of a second. A thousand took up to 13 seconds, and two thousand up to 94.
+regions take about a tenth of a second at most, with stops or without. A thousand took up to 13
+seconds, and two thousand up to 94.
