@@ -1,8 +1,10 @@
 # Notes
 
 ## Open questions
-- May an exposure be written as more than 4,294,967,295 ticks, if the scale brings it down to fit?
-  For now it may, since the limit is on the ticks that it comes to.
+- With `cards 1`, what should the cues be when the same card is needed on both sides of a change of
+  filter? Both columns would read "keep", which leaves no hand for the filter (rule 8). For now the
+  left reads "keep" and the right "put down, take back", as they do for two tools. Can one hand hold
+  the large card while the lamp is off, or should both put it down?
 
 ## Rules that must always hold
 1. Each region gets exactly the ticks that I asked for, through each filter. Rule 10 says which
@@ -16,20 +18,27 @@
 7. If at most two regions need shade through a filter, no tool touches the background through that
    filter. A region needs shade if its ticks differ from the background's, and are less than the
    background's plus the minimum.
-8. I'm never told to keep both tools while I change the filter.
+8. I'm never told to keep both tools, or one card in both hands, while I change the filter.
 9. The card warns me just when the saved program has a tool on the background, and lists just those
    steps.
 10. Each exposure is worked out exactly, with its stops and the scale together, and taken once to
     the nearest tick, however large it is. A half goes up, and anything above 0 comes to at least 1.
 11. The saved program is byte for byte the one that I'd get by writing out those ticks.
 12. The card's seconds are exactly the saved ticks times the tick's length.
+13. With `cards 1`, no addition lights more than one region. No recipe is turned down because of it.
+14. `cards 2` gives the same program and cue card as no `cards` line, byte for byte.
 
 ## Other rules
 - One hand works any one region: it shades it during the base exposure, or holds a card that lets
-  light onto it afterward. Regions don't overlap.
+  light onto it afterward. With `cards 1`, a card takes both hands. Regions don't overlap.
+- With `cards 1`, each addition gives its region all of its extra light through that filter. A
+  filter's additions go longest first, and a tie goes to the region that's earlier in the recipe.
+- A card in both hands has its cues in both columns, and the saved step names its region once, under
+  either hand. When I'm done with it, a hand that takes up nothing else reads "put down".
 - A pause is a step, so it's never shorter than the minimum either.
 - Of the plans tried for a filter, one with no tool on the background wins, then the shortest
-  with its pauses, then the one with the least time holding tools.
+  with its pauses, then the one with the least time holding tools. With `cards 1`, only plans with
+  one card at a time are tried, and a card's time counts once.
 - The background is a preference, and never a reason to refuse a recipe.
 - A region is only shaded for longer than it needs, and given the difference back as an addition, if
   the quick search would put a tool on the background and the fuller search finds a way not to.
@@ -42,8 +51,10 @@
 - Changing the filter takes a hand. If both would keep their tools, the right hand's cue is "put
   down, take back". The pause is no longer for that, and the saved program is the same.
 - `minimum` and `pause` are both required, once each and in any order, with at least one region.
+- `cards` is optional, and may come anywhere, once. Its value is just `1` or `2`, so `01` is a mistake.
 - The minimum, the pause and each exposure come to at most 4,294,967,295 ticks, the most that a step
-  holds. The minimum is at least 1. There's no limit on a tick's length.
+  holds. An exposure may be written as more, if the scale brings it down to fit. The minimum is at
+  least 1. There's no limit on a tick's length.
 - Seconds have to be a whole number of ticks as they're written, before any scale.
 - Stops count from the background's exposure as it's written, and not from its rounded ticks.
 - Even `+0` is a mistake with no background, or for the background itself.
