@@ -1,16 +1,18 @@
-// Gives regions extra light, through a card in each hand.
+// Gives regions extra light, through a card in each hand, or one card in both.
 
-import ./recipe { Minimum }
+import ./recipe { Cards, Minimum }
 import ./rules { delivers, light_from_all }
 import ./steps { Exposure, Filter, Hands, Ticks }
 import ./timing { is_workable, most_owed }
 
-// The region that's owed the most goes next. The runner-up shares the step, unless that would leave
-// either of them owed less than the minimum.
-fn next_addition(owed: [Ticks], filter: Filter, minimum: Minimum) -> Exposure? {
+// The region that's owed the most goes next. The runner-up shares the step if there's a second
+// card, unless that would leave either of them owed less than the minimum.
+fn next_addition(owed: [Ticks], filter: Filter, minimum: Minimum, cards: Cards) -> Exposure? {
   first = try most_owed(owed, Hands {})
   alone = Hands { left: first }
-  if most_owed(owed, alone) is some(second) and is_workable(owed[first] - owed[second], minimum) {
+  if cards == 2
+      and most_owed(owed, alone) is some(second)
+      and is_workable(owed[first] - owed[second], minimum) {
     hands = Hands { left: first, right: second }
     return Exposure { filter, action: :addition, hands, ticks: owed[second] }
   }
@@ -18,7 +20,7 @@ fn next_addition(owed: [Ticks], filter: Filter, minimum: Minimum) -> Exposure? {
   Exposure { filter, action: :addition, hands: alone, ticks: owed[first] }
 }
 
-pub fn schedule(extra: [Ticks], filter: Filter, minimum: Minimum) -> List<Exposure> {
+pub fn schedule(extra: [Ticks], filter: Filter, minimum: Minimum, cards: Cards) -> List<Exposure> {
   require extra.all(ticks => is_workable(ticks, minimum))
   claim delivers(result, extra, filter, minimum)
   claim every exposure in result {
@@ -38,7 +40,7 @@ pub fn schedule(extra: [Ticks], filter: Filter, minimum: Minimum) -> List<Exposu
         and light_from_all(exposures, region, filter) + ticks == extra[region]
     }
 
-    exposure = next_addition(owed, filter, minimum) else return exposures
+    exposure = next_addition(owed, filter, minimum, cards) else return exposures
     if exposure.hands.left is some(region) { owed[region] -= exposure.ticks }
     if exposure.hands.right is some(region) { owed[region] -= exposure.ticks }
     exposures.push(exposure)

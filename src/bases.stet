@@ -2,7 +2,7 @@
 
 import ./additions
 import ./preference { disturbs, holding_time, is_no_worse, running_time }
-import ./recipe { Minimum, Recipe }
+import ./recipe { Cards, Minimum, Recipe }
 import ./rules { delivers, few_need_shade }
 import ./shading
 import ./sparing { Goal }
@@ -12,14 +12,20 @@ import ./timing { is_workable, longest_cut }
 // Each region takes as much of the base as it can, and the rest as an addition. One that's within
 // a minimum step of the base takes less of it, so that its shading and its addition are both long
 // enough.
-fn around_base(base: Ticks, wanted: [Ticks], filter: Filter, minimum: Minimum) -> List<Exposure>? {
+fn around_base(
+  base: Ticks,
+  wanted: [Ticks],
+  filter: Filter,
+  minimum: Minimum,
+  cards: Cards,
+) -> List<Exposure>? {
   require wanted.all(ticks => is_workable(ticks, minimum))
   claim if result is some(exposures) { delivers(exposures, wanted, filter, minimum) }
 
   shares: List<Ticks> = wanted.map(ticks => longest_cut([ticks, base], minimum) else 0)
   extra: List<Ticks> = List.filled_by(wanted.size, at => Ticks(wanted[at] - shares[at]))
   shaded = try shading.schedule(base, shares, filter, minimum)
-  shaded + additions.schedule(extra, filter, minimum)
+  shaded + additions.schedule(extra, filter, minimum, cards)
 }
 
 // A base is worth trying if it suits a region as it is, or with the shortest shading or addition.
@@ -66,25 +72,29 @@ fn effort(recipe: Recipe, exposures: [Exposure]) -> Effort {
 fn quick_search(recipe: Recipe, wanted: [Ticks], filter: Filter) -> List<Exposure> {
   require wanted.all(ticks => is_workable(ticks, recipe.minimum))
   claim delivers(result, wanted, filter, recipe.minimum)
-  claim is_no_worse(recipe, result, additions.schedule(wanted, filter, recipe.minimum))
+  claim is_no_worse(
+    recipe,
+    result,
+    additions.schedule(wanted, filter, recipe.minimum, recipe.cards),
+  )
   claim every base: Ticks {
     if is_worth_trying(base, wanted, recipe.minimum)
-        and around_base(base, wanted, filter, recipe.minimum) returns some(other) {
+        and around_base(base, wanted, filter, recipe.minimum, recipe.cards) returns some(other) {
       is_no_worse(recipe, result, other)
     }
   }
 
   // Additions with no base always work, so there's an answer even if no base does.
-  var best = additions.schedule(wanted, filter, recipe.minimum)
+  var best = additions.schedule(wanted, filter, recipe.minimum, recipe.cards)
   bases = candidates(wanted, recipe.minimum)
   for at, base in bases {
     invariant every tried in bases[..at] {
-      if around_base(tried, wanted, filter, recipe.minimum) returns some(other) {
+      if around_base(tried, wanted, filter, recipe.minimum, recipe.cards) returns some(other) {
         is_no_worse(recipe, best, other)
       }
     }
 
-    exposures = around_base(base, wanted, filter, recipe.minimum) else continue
+    exposures = around_base(base, wanted, filter, recipe.minimum, recipe.cards) else continue
     if effort(recipe, exposures) < effort(recipe, best) { best = exposures }
   }
 
@@ -104,15 +114,15 @@ pub fn arrange(recipe: Recipe, wanted: [Ticks], filter: Filter) -> List<Exposure
     or (disturbs(recipe, quick_search(recipe, wanted, filter)) and not disturbs(recipe, result))
   claim if recipe.background is some(background)
       and disturbs(recipe, quick_search(recipe, wanted, filter)) {
-    every other in Goal { wanted, background, filter, minimum: recipe.minimum }.plans() {
-      is_no_worse(recipe, result, other)
-    }
+    goal = Goal { wanted, background, filter, minimum: recipe.minimum, cards: recipe.cards }
+    every other in goal.plans() { is_no_worse(recipe, result, other) }
   }
 
   var best = quick_search(recipe, wanted, filter)
   background = recipe.background else return best
   if not effort(recipe, best).disturbs_background { return best }
-  for exposures in Goal { wanted, background, filter, minimum: recipe.minimum }.plans() {
+  goal = Goal { wanted, background, filter, minimum: recipe.minimum, cards: recipe.cards }
+  for exposures in goal.plans() {
     if effort(recipe, exposures) < effort(recipe, best) { best = exposures }
   }
 

@@ -4,10 +4,10 @@ import ./every_sparing { is_impossible_to_spare }
 import ./recipe { Region }
 
 // Describes the steps for these soft exposures, with a minimum of 10 and pauses of 30.
-fn outline(wanted: [Ticks], background: Size? = none) -> Text {
+fn outline(wanted: [Ticks], background: Size? = none, cards: Cards = 2) -> Text {
   regions = wanted.map(soft => Region { name: "", soft, hard: 0 })
-  exposures = arrange(Recipe { minimum: 10, pause: 30, regions, background }, wanted, :soft)
-  exposures
+  recipe = Recipe { minimum: 10, pause: 30, regions, cards, background }
+  arrange(recipe, wanted, :soft)
     .map(exposure => {
       tools = [exposure.hands.left, exposure.hands.right].filter_map(hand => hand)
       "{exposure.action.name} {exposure.ticks} {tools.sorted()}"
@@ -76,6 +76,28 @@ test "no pause splits a step of the fuller search in two" {
   expect steps.starts_with("base 20 [5, 6], ") and not steps.contains("[0")
 }
 
+test "one card may call for another base" {
+  expect outline([100, 130, 130, 100]) == "base 100 [], addition 30 [1, 2]"
+  expect outline([100, 130, 130, 100], cards: 1) == "base 30 [0, 3], base 100 []"
+}
+
+test "the background still comes first with one card, though it takes another step" {
+  expect outline([100, 130, 130], background: 0, cards: 1)
+    == "base 100 [], addition 30 [1], addition 30 [2]"
+}
+
+test "a card's time in both hands counts once" {
+  // Two paddles for those 20 ticks would take as long, and their base is tried first.
+  expect outline([120, 100, 100], cards: 1) == "base 100 [], addition 20 [0]"
+}
+
+test "the fuller search chooses among plans with one card too" {
+  expect outline([38, 14, 32], background: 0, cards: 1)
+    == "base 24 [1, 2], base 14 [], addition 18 [2]"
+  expect outline([15, 12, 12], background: 0, cards: 1)
+    == "base 15 [1, 2], addition 12 [1], addition 12 [2]"
+}
+
 fn soft_recipe(wanted: [Ticks], minimum: Minimum, pause: Ticks, background: Size?) -> Recipe {
   regions = wanted.map(soft => Region { name: "", soft, hard: 0 })
   Recipe { minimum, pause, regions, background }
@@ -135,7 +157,7 @@ test "trying every base would seldom give a quicker plan" {
     chosen = arrange(soft_recipe(wanted, 3, 5, none), wanted, :soft).sum(step => 5 + step.ticks)
     var quickest = chosen
     for base in 0..=26 {
-      exposures = around_base(Ticks(base), wanted, :soft, 3) else continue
+      exposures = around_base(Ticks(base), wanted, :soft, 3, cards: 2) else continue
       quickest = min(quickest, exposures.sum(step => 5 + step.ticks))
     }
 

@@ -1,4 +1,4 @@
-import ./recipe { Minimum, Region }
+import ./recipe { Cards, Minimum, Region }
 import ./steps { max_ticks }
 
 fn recipe_of(exposures: [(Ticks, Ticks)], minimum: Minimum = 10, pause: Ticks = 30) -> Recipe {
@@ -19,6 +19,9 @@ fn expect_printed(recipe: Recipe, steps: [Step]) {
       :expose(Exposure { filter, action, hands, ticks }) => {
         expect ticks >= recipe.minimum and time_to_change >= recipe.pause
         time_to_change = -1
+        if action == :addition and recipe.cards == 1 {
+          expect hands.left is none or hands.right is none
+        }
 
         var is_lit = List.filled(paper.size, action == :base)
         for tool in [hands.left, hands.right] {
@@ -38,10 +41,11 @@ fn expect_printed(recipe: Recipe, steps: [Step]) {
 
 test "every small recipe is printed exactly, or has an exposure under the minimum" {
   minimum = each(1, 2, 3, 4)
+  cards: Cards = each(1, 2)
   for a in 0..=13 {
     for b in 0..=13 {
       for c in 0..=13 {
-        recipe = recipe_of([(a, c), (b, b), (c, 0)], minimum)
+        recipe = Recipe { ..recipe_of([(a, c), (b, b), (c, 0)], minimum), cards }
         if [a, b, c].any(ticks => 0 < ticks < minimum) {
           expect plan(recipe) fails Unprintable { .. }
         } else {
@@ -62,6 +66,7 @@ test "a larger recipe is printed exactly" (
   spare: u8,
   pause: u8,
   has_background: Bool,
+  cards: Cards,
 ) {
   minimum = 1 + Int(spare)
   var recipe = recipe_of(
@@ -69,16 +74,18 @@ test "a larger recipe is printed exactly" (
     minimum,
     pause,
   )
+  recipe.cards = cards
   if has_background and not drawn.is_empty() { recipe.background = 0 }
   expect_printed(recipe, plan(recipe))
 }
 
 test "the longest exposures are printed exactly" {
-  recipe = recipe_of(
+  var recipe = recipe_of(
     [(max_ticks, 0), (max_ticks - 1, max_ticks), (max_ticks - 7, max_ticks - 7)],
     minimum: each(1, 5, max_ticks / 2, max_ticks - 7),
     pause: max_ticks,
   )
+  recipe.cards = each(1, 2)
   expect_printed(recipe, plan(recipe))
 }
 
@@ -111,6 +118,7 @@ test "the background is left alone whenever at most two regions need shade" (
   background: u8,
   shaded: (i8?, i8?),
   darker: List<u8?>,
+  cards: Cards,
 ) {
   minimum = 1 + Int(spare) % 40
   base = minimum + background
@@ -121,6 +129,7 @@ test "the background is left alone whenever at most two regions need shade" (
 
   var recipe = recipe_of(wanted.map(ticks => (Ticks(ticks), Ticks(ticks))), minimum)
   recipe.background = darker.size
+  recipe.cards = cards
   steps = plan(recipe)
   expect_printed(recipe, steps)
   expect not steps.any(step => step is :expose(exposure) and exposure.hands.has(darker.size))
@@ -128,8 +137,10 @@ test "the background is left alone whenever at most two regions need shade" (
 
 test "soft comes before hard, and each filter's additions follow its base" (
   drawn: List<(u8?, u8?)>,
+  cards: Cards,
 ) {
-  steps = plan(recipe_of(drawn.map(((soft, hard)) => (above(10, soft), above(10, hard)))))
+  recipe = recipe_of(drawn.map(((soft, hard)) => (above(10, soft), above(10, hard))))
+  steps = plan(Recipe { ..recipe, cards })
   var stages = List<(Bool, Bool)>()
   for step in steps {
     if step is :expose(exposure) {
@@ -154,4 +165,49 @@ fn expect_steady_hands(steps: [Step]) {
 test "a tool stays in the hand that holds it" (drawn: List<u8>) {
   expect_steady_hands(plan(recipe_of([(90, 0), (90, 0), (90, 0), (30, 0), (30, 0), (30, 0)])))
   expect_steady_hands(plan(recipe_of(drawn.map(soft => (above(10, soft), Ticks(0))))))
+}
+
+fn exposures_through(filter: Filter, steps: [Step]) -> List<Exposure> {
+  steps.filter_map(step => if step is :expose(lit) and lit.filter == filter { lit } else { none })
+}
+
+// The first region is the background. The others have few amounts to choose from, so ties are
+// common.
+fn recipe_with_ties(drawn: [(u8, u8)]) -> Recipe {
+  others = drawn.map(((soft, hard)) => (Ticks(10 + soft % 16 * 5), Ticks(hard % 8 * 10)))
+  Recipe { ..recipe_of([(Ticks(45), Ticks(30))] + others), background: 0 }
+}
+
+test "one card gives each region all its extra light at once, the longest first" (
+  drawn: List<(u8, u8)>,
+  filter: Filter,
+) {
+  recipe = Recipe { ..recipe_with_ties(drawn), cards: 1 }
+  var owed = recipe.regions.map(region => Int(region.wanted(filter)))
+  var added = List<(Size?, Size?, Int)>()
+  for Exposure { action, hands, ticks, .. } in exposures_through(filter, plan(recipe)) {
+    if action == :addition {
+      tools = [hands.left, hands.right].filter_map(hand => hand)
+      added.push((tools.get(0), tools.get(1), ticks))
+    } else {
+      for at in 0..owed.size {
+        if hands.left != at and hands.right != at { owed[at] -= ticks }
+      }
+    }
+  }
+
+  var expected = List<(Size?, Size?, Int)>()
+  for at, ticks in owed {
+    if ticks != 0 { expected.push((at, none, ticks)) }
+  }
+
+  expect added == expected.sorted_by(((_, _, ticks)) => -ticks)
+}
+
+test "one card spares the background just when two do" (drawn: List<(u8, u8)>, filter: Filter) {
+  two = recipe_with_ties(drawn)
+  has_tool = [two, Recipe { ..two, cards: 1 }].map(
+    recipe => exposures_through(filter, plan(recipe)).any(exposure => exposure.hands.has(0))
+  )
+  expect has_tool[0] == has_tool[1]
 }

@@ -5,7 +5,7 @@
 // may be shaded for longer than it needs, since an addition gives back whatever it's still owed.
 
 import ./additions
-import ./recipe { Minimum }
+import ./recipe { Cards, Minimum }
 import ./rules {
   delivers, few_need_shade, has_proper_tools, light_from, light_from_all, needs_shade,
 }
@@ -18,7 +18,7 @@ const regions_in_drafts = 600
 // How many regions are tried beside the one that needs the most shade.
 const partner_count = 4
 
-pub data Goal { wanted: [Ticks], background: Size, filter: Filter, minimum: Minimum }
+pub data Goal { wanted: [Ticks], background: Size, filter: Filter, minimum: Minimum, cards: Cards }
   where background < wanted.size
 
 // The first steps of the base, and the light that each region is owed after them. What the
@@ -101,7 +101,7 @@ fn Goal.finish(self, draft: Draft) -> List<Exposure> {
   proved require @is_begun_by(draft) and draft.owed[@background] == 0
   claim @is_met_by(result)
 
-  draft.exposures + additions.schedule(draft.owed, @filter, @minimum)
+  draft.exposures + additions.schedule(draft.owed, @filter, @minimum, @cards)
 }
 
 // Steps can go in any order, so the next may as well shade the region that needs it most.

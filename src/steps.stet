@@ -7,7 +7,7 @@ pub type Ticks = Int where 0 <= it <= max_ticks
 pub type Filter = soft | hard
 
 // The region that each hand's tool is for, by its position in the recipe. There's no place for a
-// third tool.
+// third tool. A card that takes both hands is named once, under either.
 pub data Hands { left: Size? = none, right: Size? = none }
 
 pub type Action =
