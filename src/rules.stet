@@ -85,11 +85,25 @@ pub spec fn is_performable(recipe: Recipe, steps: [Step]) -> Bool {
   }
 }
 
+// With one card, no addition lights more than one region. Paddles don't count.
+pub spec fn has_enough_cards(exposure: Exposure, cards: Int) -> Bool {
+  if cards == 1 and exposure.action == :addition {
+    exposure.hands.left is none or exposure.hands.right is none
+  }
+}
+
+pub spec fn keeps_to_cards(recipe: Recipe, steps: [Step]) -> Bool {
+  every step in steps {
+    if step is :expose(exposure) { has_enough_cards(exposure, recipe.cards) }
+  }
+}
+
 pub spec fn prints(recipe: Recipe, steps: [Step]) -> Bool {
   is_exact(recipe, steps)
     and is_unhurried(recipe, steps)
     and has_pauses(recipe, steps)
     and is_performable(recipe, steps)
+    and keeps_to_cards(recipe, steps)
 }
 
 // With no tool on it, the background gets all of the base and nothing else. A region that wants
@@ -162,6 +176,10 @@ pub fn check(recipe: Recipe, steps: [Step]) -> Bool {
     is_ready = at > 0 and steps[at - 1] is :pause(ticks) and ticks >= recipe.pause
     if step is :expose(_) and not is_ready { return false }
     if step is :expose(exposure) and not check_tools(exposure, recipe.regions.size) { return false }
+    if step is :expose(Exposure { action: :addition, hands, .. })
+        and hands.tool_count() > recipe.cards {
+      return false
+    }
   }
 
   true

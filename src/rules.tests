@@ -69,6 +69,18 @@ test "tools that make no sense are caught, even where the light comes out right"
   expect not check(street, by_hand() + [:pause(30), lit(:soft, :addition, Hands {}, 10)])
 }
 
+test "two cards at once are caught if the recipe has one, and two paddles aren't" {
+  recipe = Recipe { ..street, cards: 1 }
+  expect check(recipe, by_hand())
+
+  var steps = by_hand()
+  steps[5] = lit(:hard, :base, Hands { left: 0, right: 1 }, 60)
+  expect check(recipe, steps)
+
+  steps[1] = lit(:soft, :addition, Hands { left: 0, right: 2 }, 20)
+  expect check(street, steps) and not check(recipe, steps)
+}
+
 // This is what ties the proved rules to the C code, so that a plan is never refused there.
 test "the old reader accepts just the tools that the rules call proper" {
   places: List<Size?> = [none, 0, 1, 2, 3]
