@@ -12,11 +12,15 @@ type Tool { action: Action, region: Size }
 // What's in the printer's hands.
 type Held { left: Tool? = none, right: Tool? = none }
 
-fn held_for(exposure: Exposure) -> Held {
-  Held {
-    left: exposure.hands.left.map(region => Tool { action: exposure.action, region }),
-    right: exposure.hands.right.map(region => Tool { action: exposure.action, region }),
+fn held_for(recipe: Recipe, exposure: Exposure) -> Held {
+  left = exposure.hands.left.map(region => Tool { action: exposure.action, region })
+  right = exposure.hands.right.map(region => Tool { action: exposure.action, region })
+  if recipe.cards == 1 and exposure.action == :addition {
+    // The step names the card under one hand, but it takes both.
+    return Held { left: left else right, right: right else left }
   }
+
+  Held { left, right }
 }
 
 fn use_cue(recipe: Recipe, held: Tool?) -> Text {
@@ -39,7 +43,7 @@ fn change_cue(recipe: Recipe, held: Tool?, needed: Tool?) -> Text {
 }
 
 fn exposure_cues(recipe: Recipe, exposure: Exposure) -> List<Text> {
-  held = held_for(exposure)
+  held = held_for(recipe, exposure)
   [
     exposure.action.name,
     exposure.filter.name,
@@ -50,11 +54,11 @@ fn exposure_cues(recipe: Recipe, exposure: Exposure) -> List<Text> {
 
 // Says how to get from the last exposure to the next.
 fn pause_cues(recipe: Recipe, last: Exposure?, next: Exposure) -> List<Text> {
-  // Nobody is told to keep both tools while they change the filter.
+  // Nobody is told to keep both hands full while they change the filter.
   claim result is [_, filter, left, right] and (filter == "" or left != "keep" or right != "keep")
 
-  held = last.map(exposure => held_for(exposure)) else Held {}
-  needed = held_for(next)
+  held = last.map(exposure => held_for(recipe, exposure)) else Held {}
+  needed = held_for(recipe, next)
   changes_filter = last?.filter != next.filter
 
   // A hand that's empty, or that changes its tool, can change the filter on the way.

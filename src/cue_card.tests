@@ -1,4 +1,4 @@
-import ./printer { act_out }
+import ./printer { Extras, act_out, as_noted }
 import ./recipe { Region }
 import ./steps { Filter, Hands, Ticks }
 
@@ -81,6 +81,38 @@ test "the card takes the printer from any exposure to any other, and back" {
       expect act_out(render(recipe, steps), names, wanted, recipe.background).steps == steps
     }
   }
+}
+
+test "with one card too, it takes the printer from any exposure to any other, and back" {
+  names = street.regions.map(region => region.name)
+  wanted = street.regions.map(region => (Int(region.soft), Int(region.hard)))
+  recipe = Recipe { ..street, cards: 1, background: each(none, 2) }
+  exposures = all_exposures().filter(lit => lit.action == :base or lit.hands.tool_count() == 1)
+  for first in exposures {
+    for second in exposures {
+      var steps = List<Step>()
+      for exposure in [first, second, first] { steps += [:pause(30), :expose(exposure)] }
+      card = render(recipe, steps)
+      done = act_out(card, names, wanted, recipe.background, Extras { has_large_card: true })
+      expect done.steps == as_noted(steps, true)
+    }
+  }
+}
+
+test "one card is in both hands, and the right lets go of it to change the filter" {
+  steps = after_pause(:soft, :addition, Hands { right: 2 }, 20)
+    + after_pause(:hard, :addition, Hands { left: 2 }, 15)
+    + after_pause(:hard, :base, Hands { right: 0 }, 10)
+  expect render(Recipe { ..street, cards: 1 }, steps).contains("""
+    Step  Ticks  Action    Filter       Left hand          Right hand
+       1     30  pause     put in soft  get card for face  get card for face
+       2     20  addition  soft         add to face        add to face
+       3     30  pause     put in hard  keep               put down, take back
+       4     15  addition  hard         add to face        add to face
+       5     30  pause                  put down           get paddle for wall
+       6     10  base      hard                            shade wall
+
+    """)
 }
 
 test "only the pause just before an exposure changes anything" {

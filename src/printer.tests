@@ -9,8 +9,9 @@ pub data Performance {
   paper: List<(Int, Int)>,  // the soft and hard light that fell on each region
 }
 
-// What the card should show beside the ticks.
+// What the card should show, beyond the ticks and a tool for each hand.
 pub data Extras {
+  has_large_card: Bool = false,         // a card is held in both hands
   tick: (Int, decimal.Places)? = none,  // 0.02s is (2, 2)
   scale: Int? = none,
   written: List<(Text, Text)> = [],
@@ -22,6 +23,7 @@ fn Extras.seconds(self, ticks: Int) -> Text? {
 
 type Printer {
   names: List<Text>,
+  has_large_card: Bool,
   filter: Filter? = none,
   left: Tool? = none,
   right: Tool? = none,
@@ -102,7 +104,9 @@ fn Printer.expose(edit self, ticks: Ticks, action: Str, cues: [Text]) {
     if is_lit and filter == :hard { @done.paper[at].1 += ticks }
   }
 
-  hands = Hands { left, right }
+  is_two_handed = has_card and @has_large_card
+  if is_two_handed { expect @left == @right }
+  hands = if is_two_handed { Hands { left } } else { Hands { left, right } }
   exposure = Exposure { filter, action: if has_card { :addition } else { :base }, hands, ticks }
   @done.steps.push(:expose(exposure))
 }
@@ -136,6 +140,16 @@ fn Printer.warnings(self, background: Size?) -> List<Text> {
   ["Warning: tool on the background ({@names[region]}) in {place}"]
 }
 
+// A large card may be saved under either hand, and `act_out` notes it under the left. This does the
+// same to saved steps, so that the two can be compared.
+pub fn as_noted(steps: [Step], has_large_card: Bool) -> List<Step> {
+  steps.map(step => match step {
+    :expose(lit) if has_large_card and lit.action == :addition and lit.hands.left is none =>
+      Step.expose(Exposure { ..lit, hands: Hands { left: lit.hands.right } })
+    else => step
+  })
+}
+
 // Also expects the card's title, warning and totals to agree with what was done. `wanted` is each
 // region's soft and hard ticks in the recipe.
 pub fn act_out(
@@ -150,7 +164,7 @@ pub fn act_out(
   }
 
   done = Performance { steps: [], paper: List.filled(names.size, (0, 0)) }
-  var printer = Printer { names, done }, length = 0
+  var printer = Printer { names, has_large_card: extras.has_large_card, done }, length = 0
   rows = step_table.lines()
   for at, line in rows[1..] {
     row = cells(rows[0], line)
