@@ -38,8 +38,9 @@ pub fn Region.wanted(self, filter: Filter) -> Ticks {
 }
 
 pub table Problem | message: Str {
-  unknown_line    | "a line has to begin with tick, minimum, pause, region or background"
+  unknown_line    | "a line has to begin with tick, minimum, pause, cards, region or background"
   bad_setting     | "expected one number of ticks, as in `minimum 10` or `pause 30`"
+  bad_cards       | "expected `cards 1` or `cards 2`"
   bad_region      | "expected a name and two exposures, as in `region sky soft 180 hard 40`"
   extra_exposure  | "a line has room for one region, with one soft and one hard exposure"
   bad_ticks       | "ticks have to be a whole number from 0 to 4294967295"
@@ -79,6 +80,7 @@ type Partial {
   tick: Seconds? = none,
   minimum: Minimum? = none,
   pause: Ticks? = none,
+  cards: Cards? = none,
   regions: List<Region> = [],
   written: List<Written> = [],
   background: Size? = none,
@@ -119,6 +121,14 @@ fn Context.excess_in(self, word: Str) -> Problem {
 fn Context.parse_setting(self, words: [Str]) -> Ticks {
   [word] = words else fail Problem.bad_setting
   Ticks.of(@count_ticks(word)) else fail @excess_in(word)
+}
+
+fn parse_cards(words: [Str]) -> Cards {
+  match words {
+    ["1"] => 1
+    ["2"] => 2
+    else => fail Problem.bad_cards
+  }
 }
 
 // Splits what follows `region` or `background` into the name's words and the exposures.
@@ -209,6 +219,10 @@ fn Partial.add_line(edit self, line: Line, context: Context) {
       if @pause is not none { fail Problem.repeated }
       @pause = context.parse_setting(line.words)
     }
+    "cards" => {
+      if @cards is not none { fail Problem.repeated }
+      @cards = parse_cards(line.words)
+    }
     "region" => @add_region(line.words, context)
     "background" => {
       if @background is not none { fail Problem.repeated }
@@ -274,6 +288,7 @@ pub fn parse(text: Str, scale: Percent? = none) -> Recipe {
     minimum,
     pause,
     regions: partial.regions,
+    cards: partial.cards else 2,
     background: partial.background,
     tick: partial.tick,
     scale,

@@ -390,3 +390,20 @@ test "no scale makes part of a tick right" {
     line: 2,
   }
 }
+
+test "the cards line may stand anywhere, and two cards are the same as no line" {
+  var lines: List<Str> = ["minimum 10", "pause 30", "background a soft 1 hard 2"]
+  without = parse(lines.join("\n"))
+  expect without.cards == 2
+
+  (line, cards) = each(("cards 1", Cards(1)), ("cards 2", Cards(2)), (" cards\t1 # big", Cards(1)))
+  lines.insert(each(0..4), line)
+  expect parse(lines.join("\n")) == Recipe { ..without, cards }
+}
+
+test "the cards line comes once, with just 1 or 2" {
+  value = each("", "0", "3", "12", "01", "+1", "-1", "1.0", "1s", "one", "1 1", "1 pause 30")
+  expect problem_with("cards {value}") == :bad_cards
+  expect mistake_in("cards {each(1, 2)}\n\ncards {each(1, 2)}")
+    == Mistake { problem: :repeated, line: 3 }
+}
