@@ -10,7 +10,7 @@ import zlib
 MINIMUM, PAUSE = 10, 30
 
 
-def total_light(program):
+def total_light(program, cards):
     magic, region_count, step_count = struct.unpack_from("<4sII", program)
     assert magic == b"DKT1" and len(program) == 16 + 14 * step_count
     assert program[-4:] == struct.pack("<I", zlib.crc32(program[:-4]))
@@ -24,6 +24,8 @@ def total_light(program):
             continue
         assert paused >= PAUSE
         paused = 0
+        if action == 2 and cards == 1:
+            assert hands.count(0) == 1
         for region in range(region_count):
             if (region + 1 in hands) == (action == 2):
                 light[region][filter_code - 1] += ticks
@@ -35,20 +37,22 @@ def processor_seconds():
     return usage.ru_utime + usage.ru_stime
 
 
-def check(region_count, least, most, background=None):
+def check(region_count, least, most, background=None, cards=None):
     """Returns the card. Any background comes first, with those ticks through each filter."""
     wanted = [[random.randint(least, most) for _filter in range(2)] for _ in range(region_count)]
     if background:
         wanted[0] = [background, background]
     with open("recipe", "w") as recipe:
         print(f"minimum {MINIMUM}\npause {PAUSE}", file=recipe)
+        if cards:
+            print(f"cards {cards}", file=recipe)
         for at, (soft, hard) in enumerate(wanted):
             keyword = "background" if background and at == 0 else "region"
             print(f"{keyword} r{at} soft {soft} hard {hard}", file=recipe)
 
     card = subprocess.check_output([os.environ["PROGRAM"], "recipe", "--out", "program"], text=True)
     with open("program", "rb") as program:
-        assert total_light(program.read()) == wanted
+        assert total_light(program.read(), cards) == wanted
     totals = [line.split() for line in card.splitlines()[-region_count:]]
     assert totals == [f"r{at} {s} {s} {h} {h}".split() for at, (s, h) in enumerate(wanted)]
     return card
@@ -60,7 +64,11 @@ check(1000, MINIMUM, 100_000)
 check(300, 2**32 - 100_000, 2**32 - 1)
 
 # Nearly every region needs shade, and there's little time to spare, so it takes the fuller search.
-start = processor_seconds()
-card = check(100, 870, 905, background=900)
-assert processor_seconds() - start < 1
-assert "shade r0" not in card and "add to r0" not in card
+for cards in [None, 1]:
+    start = processor_seconds()
+    card = check(100, 870, 905, background=900, cards=cards)
+    assert processor_seconds() - start < 1
+    assert "shade r0" not in card and "add to r0" not in card
+
+check(1000, MINIMUM, 100_000, cards=1)
+check(300, 2**32 - 100_000, 2**32 - 1, cards=1)
