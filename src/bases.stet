@@ -3,7 +3,7 @@
 import ./additions
 import ./preference { disturbs, holding_time, is_no_worse, running_time }
 import ./recipe { Cards, Minimum, Recipe }
-import ./rules { delivers, few_need_shade }
+import ./rules { delivers, few_need_shade, suits_cards }
 import ./shading
 import ./sparing { Goal }
 import ./steps { Exposure, Filter, Ticks }
@@ -21,6 +21,7 @@ fn around_base(
 ) -> List<Exposure>? {
   require wanted.all(ticks => is_workable(ticks, minimum))
   claim if result is some(exposures) { delivers(exposures, wanted, filter, minimum) }
+  claim if result is some(exposures) { suits_cards(exposures, cards) }
 
   shares: List<Ticks> = wanted.map(ticks => longest_cut([ticks, base], minimum) else 0)
   extra: List<Ticks> = List.filled_by(wanted.size, at => Ticks(wanted[at] - shares[at]))
@@ -72,6 +73,7 @@ fn effort(recipe: Recipe, exposures: [Exposure]) -> Effort {
 fn quick_search(recipe: Recipe, wanted: [Ticks], filter: Filter) -> List<Exposure> {
   require wanted.all(ticks => is_workable(ticks, recipe.minimum))
   claim delivers(result, wanted, filter, recipe.minimum)
+  claim suits_cards(result, recipe.cards)
   claim is_no_worse(
     recipe,
     result,
@@ -105,6 +107,7 @@ fn quick_search(recipe: Recipe, wanted: [Ticks], filter: Filter) -> List<Exposur
 pub fn arrange(recipe: Recipe, wanted: [Ticks], filter: Filter) -> List<Exposure> {
   require wanted.all(ticks => is_workable(ticks, recipe.minimum))
   claim delivers(result, wanted, filter, recipe.minimum)
+  claim suits_cards(result, recipe.cards)
   claim if recipe.background is some(region) and few_need_shade(wanted, region, recipe.minimum) {
     not disturbs(recipe, result)
   }

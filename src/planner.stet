@@ -3,8 +3,9 @@
 import ./bases
 import ./recipe { Recipe }
 import ./rules {
-  delivers, has_no_long_pause, has_pauses, has_steady_hands, has_proper_tools, is_exact,
-  is_performable, is_unhurried, light, light_from_all, prints, spares_background,
+  adds_in_turn, delivers, has_no_long_pause, has_pauses, has_steady_hands, has_proper_tools,
+  is_exact, is_performable, is_unhurried, keeps_to_cards, light, light_from_all, prints,
+  spares_background, suits_cards,
 }
 import ./steps { Exposure, Filter, Hands, Step, Ticks }
 import ./timing { is_workable }
@@ -55,6 +56,11 @@ fn following(hands: Hands, last: Hands) -> Hands {
   if crosses { Hands { left: hands.right, right: hands.left } } else { hands }
 }
 
+// They're the same, or differ just in which hand has which tool.
+spec fn is_same_work(a: Exposure, b: Exposure) -> Bool {
+  a == b or a == Exposure { ..b, hands: Hands { left: b.hands.right, right: b.hands.left } }
+}
+
 // Even the first exposure has a pause, since both hands may be needed after starting the timer.
 fn with_pauses(recipe: Recipe, exposures: [Exposure]) -> List<Step> {
   claim has_pauses(recipe, result) and has_no_long_pause(recipe, result)
@@ -64,6 +70,10 @@ fn with_pauses(recipe: Recipe, exposures: [Exposure]) -> List<Step> {
 
   claim if every exposure in exposures { has_proper_tools(exposure, recipe.regions.size) } {
     is_performable(recipe, result) and has_steady_hands(result)
+  }
+
+  claim if suits_cards(exposures, recipe.cards) {
+    keeps_to_cards(recipe, result) and adds_in_turn(recipe, result)
   }
 
   claim every region: Int, filter: Filter {
@@ -86,7 +96,25 @@ fn with_pauses(recipe: Recipe, exposures: [Exposure]) -> List<Step> {
   }
 
   var steps = List<Step>(), hands = Hands {}
-  for exposure in exposures {
+  for at, exposure in exposures {
+    invariant steps.size == 2 * at and every done in 0..at {
+      steps[2 * done] is :pause(_)
+        and steps[2 * done + 1] is :expose(made)
+        and is_same_work(made, exposures[done])
+    }
+
+    invariant if at > 0 {
+      steps[steps.size - 1] is :expose(last) and last.hands == hands
+    }
+
+    invariant if every given in exposures { has_proper_tools(given, recipe.regions.size) } {
+      has_steady_hands(steps)
+    }
+
+    invariant every region: Int, filter: Filter {
+      light(steps, region, filter) == light_from_all(exposures[..at], region, filter)
+    }
+
     hands = following(exposure.hands, hands)
     steps.push(:pause(recipe.pause_ticks()))
     steps.push(:expose(Exposure { ..exposure, hands }))
@@ -111,6 +139,7 @@ pub fn plan(recipe: Recipe) -> List<Step> {
   claim before bases.arrange(searched, _, _) { searched == recipe }
   claim if succeeds { prints(recipe, result) }
   claim if succeeds { spares_background(recipe, result) }
+  claim if succeeds { adds_in_turn(recipe, result) }
   claim if succeeds {
     has_no_long_pause(recipe, result) and has_steady_hands(result)
   }

@@ -14,6 +14,7 @@ pub spec fn running_time(recipe: Recipe, exposures: [Exposure]) -> Int {
   exposures.sum(exposure => max(recipe.pause, recipe.minimum) + exposure.ticks)
 }
 
+// A card that takes both hands counts once, since its step names it once.
 pub spec fn holding_time(exposures: [Exposure]) -> Int {
   exposures.sum(
     exposure => (if exposure.hands.left is none { 0 } else { exposure.ticks })

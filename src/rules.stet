@@ -86,7 +86,7 @@ pub spec fn is_performable(recipe: Recipe, steps: [Step]) -> Bool {
 }
 
 // With one card, no addition lights more than one region. Paddles don't count.
-pub spec fn has_enough_cards(exposure: Exposure, cards: Int) -> Bool {
+spec fn has_enough_cards(exposure: Exposure, cards: Int) -> Bool {
   if cards == 1 and exposure.action == :addition {
     exposure.hands.left is none or exposure.hands.right is none
   }
@@ -96,6 +96,40 @@ pub spec fn keeps_to_cards(recipe: Recipe, steps: [Step]) -> Bool {
   every step in steps {
     if step is :expose(exposure) { has_enough_cards(exposure, recipe.cards) }
   }
+}
+
+// The region that an addition with one card lights.
+spec fn lit_region(exposure: Exposure) -> Size? { exposure.hands.left else exposure.hands.right }
+
+// Of two additions through one filter with one card, neither lights the other's region. The longer
+// goes first, and a tie goes to the earlier region.
+spec fn may_precede(first: Exposure, second: Exposure) -> Bool {
+  if first.action == :addition and second.action == :addition and first.filter == second.filter {
+    lit_region(first) is some(a)
+      and lit_region(second) is some(b)
+      and a != b
+      and (first.ticks > second.ticks or (first.ticks == second.ticks and a < b))
+  }
+}
+
+pub spec fn adds_in_turn(recipe: Recipe, steps: [Step]) -> Bool {
+  if recipe.cards == 1 {
+    every later in 0..steps.size, earlier in 0..later {
+      if steps[earlier] is :expose(first) and steps[later] is :expose(second) {
+        may_precede(first, second)
+      }
+    }
+  }
+}
+
+// `keeps_to_cards` and `adds_in_turn`, for exposures that have no pauses between them yet.
+pub spec fn suits_cards(exposures: [Exposure], cards: Int) -> Bool {
+  (every exposure in exposures { has_enough_cards(exposure, cards) })
+    and if cards == 1 {
+      every later in 0..exposures.size, earlier in 0..later {
+        may_precede(exposures[earlier], exposures[later])
+      }
+    }
 }
 
 pub spec fn prints(recipe: Recipe, steps: [Step]) -> Bool {

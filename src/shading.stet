@@ -73,6 +73,10 @@ fn Left.next_turn(self, minimum: Minimum) -> Turn? {
 pub fn schedule(base: Ticks, shares: [Ticks], filter: Filter, minimum: Minimum) -> List<Exposure>? {
   require shares.all(share => share <= base)
   claim if result is some(exposures) { delivers(exposures, shares, filter, minimum) }
+  claim if result is some(exposures) {
+    every exposure in exposures { exposure.action == :base }
+  }
+
   claim never panics except [prelude.Slice.sum]
   claim terminates
 

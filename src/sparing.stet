@@ -7,7 +7,7 @@
 import ./additions
 import ./recipe { Cards, Minimum }
 import ./rules {
-  delivers, few_need_shade, has_proper_tools, light_from, light_from_all, needs_shade,
+  delivers, few_need_shade, has_proper_tools, light_from, light_from_all, needs_shade, suits_cards,
 }
 import ./steps { Exposure, Filter, Hands, Ticks }
 import ./timing { is_workable, longest_cut, most_owed }
@@ -27,6 +27,7 @@ type Draft { exposures: List<Exposure>, owed: List<Ticks> }
 
 pub spec fn Goal.is_met_by(self, plan: [Exposure]) -> Bool {
   delivers(plan, @wanted, @filter, @minimum)
+    and suits_cards(plan, @cards)
     and every exposure in plan { not exposure.hands.has(@background) }
 }
 

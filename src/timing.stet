@@ -29,10 +29,22 @@ pub fn most_owed(owed: [Ticks], busy: Hands) -> Size? {
     every region, ticks in owed { ticks == 0 or busy.has(region) }
   }
 
+  claim if result is some(chosen) {
+    every region, ticks in owed {
+      busy.has(region) or ticks < owed[chosen] or (ticks == owed[chosen] and chosen <= region)
+    }
+  }
+
   var found: Size? = none, most = 0
   for region, ticks in owed {
     invariant if found is none {
       most == 0 and every earlier in 0..region { owed[earlier] == 0 or busy.has(earlier) }
+    }
+
+    invariant if found is some(chosen) {
+      chosen < region and most == owed[chosen] and every earlier in 0..region {
+        busy.has(earlier) or owed[earlier] < most or (owed[earlier] == most and chosen <= earlier)
+      }
     }
 
     if ticks > most and not busy.has(region) {
