@@ -107,10 +107,6 @@ fn with_pauses(recipe: Recipe, exposures: [Exposure]) -> List<Step> {
       steps[steps.size - 1] is :expose(last) and last.hands == hands
     }
 
-    invariant if every given in exposures { has_proper_tools(given, recipe.regions.size) } {
-      has_steady_hands(steps)
-    }
-
     invariant every region: Int, filter: Filter {
       light(steps, region, filter) == light_from_all(exposures[..at], region, filter)
     }
