@@ -151,13 +151,15 @@ test "the background is left alone in most of the small prints where any plan co
 }
 
 test "trying every base would seldom give a quicker plan" {
+  (cards, most_slower, most_lost) = each((Cards(2), 24, 44), (Cards(1), 38, 71))
   var slower = 0, lost_ticks = 0
   prints = small_prints(20)
   for wanted in prints {
-    chosen = arrange(soft_recipe(wanted, 3, 5, none), wanted, :soft).sum(step => 5 + step.ticks)
+    recipe = Recipe { ..soft_recipe(wanted, 3, 5, none), cards }
+    chosen = arrange(recipe, wanted, :soft).sum(step => 5 + step.ticks)
     var quickest = chosen
     for base in 0..=26 {
-      exposures = around_base(Ticks(base), wanted, :soft, 3, cards: 2) else continue
+      exposures = around_base(Ticks(base), wanted, :soft, 3, cards) else continue
       quickest = min(quickest, exposures.sum(step => 5 + step.ticks))
     }
 
@@ -166,8 +168,8 @@ test "trying every base would seldom give a quicker plan" {
   }
 
   expect prints.size == 1330
-  expect slower <= 24
-  expect lost_ticks <= 44
+  expect slower <= most_slower
+  expect lost_ticks <= most_lost
 }
 
 // Draws 1,000 prints, and counts those with a tool on the background that may be needless. Each
