@@ -31,10 +31,8 @@
 ## Other rules
 - One hand works any one region: it shades it during the base exposure, or holds a card that lets
   light onto it afterward. With `cards 1`, a card takes both hands. Regions don't overlap.
-- With `cards 1`, each addition gives its region all of its extra light through that filter. A
-  filter's additions go longest first, and a tie goes to the region that's earlier in the recipe.
-- A card in both hands has its cues in both columns, and the saved step names its region once, under
-  either hand. When I'm done with it, a hand that takes up nothing else reads "put down".
+- The saved step for a card in both hands names its region once, under either hand. When I'm done
+  with the card, a hand that takes up nothing else reads "put down".
 - A pause is a step, so it's never shorter than the minimum either.
 - Of the plans tried for a filter, one with no tool on the background wins, then the shortest
   with its pauses, then the one with the least time holding tools. With `cards 1`, only plans with
@@ -51,7 +49,7 @@
 - Changing the filter takes a hand. If both would keep their tools, the right hand's cue is "put
   down, take back". The pause is no longer for that, and the saved program is the same.
 - `minimum` and `pause` are both required, once each and in any order, with at least one region.
-- `cards` is optional, and may come anywhere, once. Its value is just `1` or `2`, so `01` is a mistake.
+- `cards` is optional, and may come anywhere, once. It's just `1` or `2`, so `01` is a mistake.
 - The minimum, the pause and each exposure come to at most 4,294,967,295 ticks, the most that a step
   holds. An exposure may be written as more, if the scale brings it down to fit. The minimum is at
   least 1. There's no limit on a tick's length.

@@ -54,6 +54,25 @@ code is still 0, and nothing goes to standard error.
 
     Warning: tool on the background (street) in steps 4, 8
 
+### One card in both hands
+    cards 1
+
+Add that line, anywhere, if your card takes both hands. `cards 2` is the same as leaving it out.
+Each addition then gives one region all of its extra light through that filter. The longest goes
+first, and a tie goes to the region that's earlier in the recipe. Two regions may still be shaded at
+once, and the base may differ from the one for two cards. Both hand columns give the card's cues:
+
+    Step  Ticks  Action    Filter       Left hand               Right hand
+       …
+       3     30  pause                  get card for sky        get card for sky
+       4     60  addition  soft         add to sky              add to sky
+       5     30  pause                  get card for left edge  get card for left edge
+       6     30  addition  soft         add to left edge        add to left edge
+       7     30  pause     put in hard  put down                put down
+
+If you need the same card after a change of filter, the left hand reads `keep` and the right
+`put down, take back`, since the filter takes a hand.
+
 ### Seconds, stops and scaling
     tick 0.1s
     minimum 1s
@@ -118,10 +137,13 @@ tested.
 - Each tool is for a region that exists, two tools are for different regions, and an addition has
   at least one. No tool changes hands across a pause. No step can have more than two tools, since
   neither its type nor the format has a place for a third.
+- With `cards 1`, no addition lights more than one region, and no region has two additions through
+  one filter. A filter's additions go longest first, and a tie goes to the earlier region.
 - If at most two regions need shade through a filter, no tool touches the background through that
   filter. NOTES.md says which regions need shade.
 - A recipe is refused only if no steps at all could print it, which is when some exposure is above 0
-  and under the minimum. The planner lists just those exposures, unaltered, and the exit code is 1.
+  and under the minimum, whatever `cards` says. The planner lists just those exposures, unaltered,
+  and the exit code is 1.
 
 **Of the searches:** the quick search tries additions alone, and as a base each region's ticks and a
 minimum step above and below those. Of the plans that it finds, it returns the best, by the order in
@@ -153,19 +175,21 @@ memory or time, or a crash anywhere else.
 
 ### Checked on every run
 Nothing is proved about the C code. So the steps that the old reader returns are checked for exact
-light, the minimum, a long enough pause before each exposure, and tools that make sense. It's proved
-that this check passes just the steps that keep those rules. The writer also checks, as it runs,
-that its counts fit in 32 bits.
+light, the minimum, a long enough pause before each exposure, tools that make sense, and one region
+in each addition with `cards 1`. It's proved that this check passes just the steps that keep those
+rules. The writer also checks, as it runs, that its counts fit in 32 bits.
 
 ### Only tested
-- **Parsing,** that is, that the recipe which is read is the one that you wrote.
+- **Parsing,** that is, that the recipe which is read is the one that you wrote, and that `cards 2`
+  reads the same as no such line.
 - **That a recipe in seconds and stops, or with a scale, saves the same bytes as one in ticks.**
   test/amounts.py works out the ticks of 300 drawn recipes by itself, and runs the built program on
   both forms. It also checks each card's seconds against the saved ticks.
 - **The card's words, totals and layout.** A simulated printer who has only the card acts it out,
   for every change between two exposures of three regions, and for drawn recipes through the whole
   command. That has to give the saved steps and the recipe's light, with a hand free for each change
-  of filter, and a warning of just the steps that had a tool on the background.
+  of filter, a warning of just the steps that had a tool on the background, and with `cards 1`, each
+  card in both hands.
 - **The C module:** that it reads timer.h's layout, accepts just the tools that a plan may have, and
   packs the same bytes as the new writer. So it's only tested that a good recipe never exits with 4.
 - **How much the searches miss.** They're compared with trying every step, and the tests fail if
@@ -181,10 +205,12 @@ that its counts fit in 32 bits.
   | 30 to 80 | 2 to 6 | 50% to 160% | 1 |
 
   In one run of 20,000 of each, the misses were 0, 22, 25 and 13. They're more common in a print of
-  a hundred regions whose shading keeps both hands busy for nearly all of the base.
+  a hundred regions whose shading keeps both hands busy for nearly all of the base. One card spares
+  the background just when two do. Trying every base would give a quicker plan for 24 of 1,330 small
+  prints, or for 38 with `cards 1`.
 - That soft comes before hard and a base before its additions, what the messages say, the exit code
   for a bad command line, and that a failed save, or two at once, leaves one whole program.
 
 A plan is the quickest of those that are tried, and may not be the quickest there is. A hundred
-regions take about a tenth of a second at most, with stops or without. A thousand took up to 13
-seconds, and two thousand up to 94.
+regions take about a tenth of a second at most, with stops or without, and with one card or two. A
+thousand took up to 13 seconds, and two thousand up to 94.
