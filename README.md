@@ -120,15 +120,14 @@ seconds or stops, or if there's a scale:
 ## How sure it is
 ### Proved
 **Of the arithmetic,** for numbers once they have been read:
-- Given some ticks, stops and a scale, the tick that's chosen is the nearest to their exact product.
-  A half goes up, some light never comes to 0, and no light stays 0. None is chosen just when the
-  nearest is above 4,294,967,295.
-- Seconds are turned into exactly their ticks, and into none just when that isn't a whole number.
-- The digits that are written for some ticks are exactly those ticks times the tick's length, with
-  as many decimals as it has.
+- An exposure, with its stops and the scale, comes to the tick that's nearest its exact value. A
+  half goes up, 0 stays 0, and anything more comes to at least 1. It's too long just when that tick
+  is above 4,294,967,295.
+- Seconds are turned into ticks exactly, or not at all if they aren't a whole number of ticks.
+- Ticks are written in seconds exactly, with as many decimals as the tick's length has.
 
-That these are given the right numbers, and that their answers reach the plan and the card, is only
-tested.
+It's only tested that the arithmetic is given the right numbers, and that its answers reach the
+plan and the card.
 
 **Of the plan,** for any recipe once it has been read (src/rules.stet has the terms):
 - Each region gets exactly its ticks through each filter.
@@ -145,18 +144,24 @@ tested.
   and under the minimum, whatever `cards` says. The planner lists just those exposures, unaltered,
   and the exit code is 1.
 
-**Of the searches:** the quick search tries additions alone, and as a base each region's ticks and a
-minimum step above and below those. Of the plans that it finds, it returns the best, by the order in
-NOTES.md. That plan only gives way if it has a tool on the background, and the fuller search finds
-plans that have none. Then the best of those is taken. Either search can miss a plan. How often, and
-that the planner uses their answer, are only tested.
+**Of the searches,** which choose the best plan that they find, by the order in NOTES.md:
+- The quick search tries additions with no base. Then it tries each region's ticks as the base, and
+  a minimum step above and below them, with one way of shading for each.
+- Its choice is only replaced if it has a tool on the background, and the fuller search finds a plan
+  that has none.
+
+Both can miss a better plan, even for a print of a few regions. It's only tested how often they do,
+and that the planner uses their choice.
 
 **Of the bytes:** they hold the plan's steps as legacy/timer.h lays them out. src/layout.stet is
 that layout, written out by hand.
 
-**Of the card's choices:** no pause's cues say "keep" for both hands while they put in a filter. A
-warning is made just when the steps have a tool on the background, and the list of step numbers for
-it has just those steps, in order. Putting these into the card's text is only tested.
+**Of the card's cues and warning:**
+- A pause that tells you to put in a filter never says "keep" for both hands.
+- There's a warning just when the background gets a tool. The list that's made for it has just
+  those steps, in order.
+
+It's only tested that these reach the printed card, and that each change of filter has its cue.
 
 **Of the command:**
 - The recipe that's planned, checked and named on the card is the one parsed from RECIPE, with the
@@ -164,10 +169,11 @@ it has just those steps, in order. Putting these into the card's text is only te
 - Only the plan's bytes are saved, only to `--out`, and only once they've passed the check below and
   `--out` has been found not to be the recipe. No other file is changed, so a refusal changes none.
 - The card is made from the steps that the old reader found in those bytes. It's printed only after
-  the save, and nothing else goes to standard output, apart from `--help`. That `--out` can't
-  lead there too is only tested.
+  the save, and nothing else is printed to standard output, apart from `--help`. It's only tested
+  that `--out` is refused if it's the file or pipe that the card goes to. A terminal isn't refused.
 - Given a good command line, it exits with 0 only if the program was saved and the whole card was
-  printed. Each other failure gets its code from the table above.
+  printed. A failure gets its code from the table above, unless the command crashes or can't start.
+  Without main.foreign beside it, it says so and exits with 2.
 
 **Of crashes:** parsing, planning and making the card always finish, and don't panic unless a 64-bit
 total overflows, which takes hundreds of millions of regions. The proofs don't cover running out of
@@ -207,7 +213,8 @@ rules. The writer also checks, as it runs, that its counts fit in 32 bits.
   In one run of 20,000 of each, the misses were 0, 22, 25 and 13. They're more common in a print of
   a hundred regions whose shading keeps both hands busy for nearly all of the base. One card spares
   the background just when two do. Trying every base would give a quicker plan for 24 of 1,330 small
-  prints, or for 38 with `cards 1`.
+  prints, or for 38 with `cards 1`. That doesn't count plans that shade the same base in fewer
+  steps.
 - That soft comes before hard and a base before its additions, what the messages say, the exit code
   for a bad command line, and that a failed save, or two at once, leaves one whole program.
 
