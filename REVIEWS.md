@@ -1,5 +1,55 @@
 # Reviews
 
+## 2027-01-09, a second look (a4edd59)
+**One small bug, in an error message.** I found no wrong light and no lost data.
+
+### Bug: a background that's too long is blamed on an earlier line in stops
+    minimum 10
+    pause 30
+    region face soft +0 hard +0
+    background street soft 5000000000 hard 40
+
+- **The right answer** names line 4. NOTES.md says that a line which needs the `background` line
+  "isn't judged further while what it needs there has a mistake", and 5000000000 is that mistake.
+- **The program** says `line 3: this comes to more than 4294967295 ticks, the most that a step
+  holds`, though line 3 needs no change. With `-1` for the face's `+0`, it does name line 4.
+
+It exits with 2 and leaves the old program alone, as it should. Only a very large typo meets it.
+
+### What I tried, on the built program
+- 6,000 random recipes in ticks, against builds of 89045f3 and f551eb3, from before the last two
+  tickets. With `cards 2` or no such line, the program and the card were the same, byte for byte.
+  Shuffling the regions changed no running time or warning, and one card was never quicker than two.
+- About 60 command lines: options repeated, joined or out of order, odd scales and paths, closed
+  streams, and starting through a link or with no environment. The last of two `--scale`s wins.
+- Signals and a replaced recipe during planning, a minute's suspension, and slow readers of the card
+  and of 40,000 refusals. No output was lost, and each run that was killed left the old program.
+- About 90 odd names, amounts and line endings, and mistakes in lines that other lines need.
+- A search for the slowest print of a hundred regions, over 20,000 runs, which reached 0.11 s.
+  70,000 regions took 4 s, and 80,004 steps took 10 s.
+- 10,000 recipes made from known programs, for the gaps below. Each got exactly its light.
+
+### Known gaps, for the owner to decide
+The four in the review below are still open. Each recipe here has `minimum 10` and `pause 30`.
+
+1. **Busy prints get a needless tool on the background well before a hundred regions,** which is the
+   size that README.md names. I made prints that keep both hands shading for all or nearly all of
+   the base. Of 400 each, with 6, 10, 20, 50 and 100 regions, it missed 1, 24, 209, 335 and 330. The
+   card warns of it. Take a background of 209, with a to i at 186, 187, 177, 160, 143, 151, 155, 140
+   and 164, and `hard 0`. Shading ab, bc and so on round to ia, for 12, 10, 22, 27, 39, 19, 35, 34
+   and 11, spares it in 479 ticks. The program takes 509, with a tool on it in step 20.
+2. **A terminal as `--out` can get a spoiled program, with exit code 0.** That would matter for a
+   timer on a serial port, though I tried only a pseudo-terminal, with its default settings. With
+   street at `soft 120 hard 40` and face at `soft 110 hard 40`, the 100 bytes arrived as 102, since
+   each byte 10 had a 13 put before it. The old reader refuses a program of that size.
+3. **Some characters that can look blank count as visible.** A name of just U+2800, the blank Braille
+   cell, gives the cue `get paddle for` and nothing to see. `sky` doesn't clash with `sky` followed
+   by that or by U+FFFC, so the card can have you shade one sky and add to another.
+4. **One card can make the slow plans of the last review slower.** With no background, take a to g
+   at 20, 35, 50, 30, 35, 50 and 30, and `hard 0`. Shading ab for 15, dg for 20 and ae for 15 takes
+   6 steps and 140 ticks, and needs no card. The program gives 8 steps and 195 ticks, or 14 and 310
+   with `cards 1`. That was the worst of 8,000, of which 399 were slower than the known plan.
+
 ## 2027-01-09, after `cards 1` (6be8bdd)
 **No bug found.**
 
