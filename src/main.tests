@@ -909,3 +909,24 @@ test "a mistake in the cards line exits with 2, and changes nothing" with scenar
     expect read_file("out") == "the last program"
   })
 }
+
+// Expects the recipe to be refused for this mistake, and the old program to be left alone.
+fn expect_mistake(text: Str, message: Str) {
+  with_tool(() => {
+    write_file("x", text)
+    expect run_command("x --out out") == refusal(2, message)
+    expect read_file("out") == "the last program"
+  })
+}
+
+test "two lines that have run together are refused, even if the first is miswritten"
+    with scenarios {
+  (start, line) = each(
+    ("minimum 10\npause 30\nregion sky Soft 180 Hard 40", 3),
+    ("tick 0.1s\nminimum 10\npause 30\nregion sky soft 1,5s hard 4,5s", 4),
+  )
+  expect_mistake(
+    "{start} region face soft 10 hard 20\n",
+    "line {line}: a line has room for one region, with one soft and one hard exposure",
+  )
+}
