@@ -190,6 +190,40 @@ test "lines that have run together are a mistake, so that no number is passed ov
   }
 }
 
+// What may stand on either side of a digit, in a word that's well written or not.
+const marks: List<Text> = ["", "7", "s", ",5s", ".", "+", "-", "/", "°", "O", "é", "٣", "\u{200b}"]
+
+type Capitals = [Bool; 4]
+type Digit = Int where 0 <= it <= 9
+
+// A filter's name in any mix of capitals, and a word that may have a digit in it.
+data Pair { filter: Filter, capitals: Capitals, before: u8, digit: Digit?, after: u8 }
+
+fn Pair.words(self) -> Text {
+  var text = ""
+  for at, letter in @filter.name.bytes {
+    text.push_char(Char(if @capitals[at] { letter.upper_ascii() } else { letter }))
+  }
+
+  middle = @digit.map(digit => "{digit}") else "x"
+  "{text} {marks[@before % marks.size]}{middle}{marks[@after % marks.size]}"
+}
+
+test "a name is refused just when it has a filter before a digit, however they're written" (
+  pairs: List<Pair>,
+  joint: Joint,
+) {
+  name = "sky {pairs.map(pair => pair.words()).join(" ")}{joint.chars}region face"
+  has_digit = pairs.any(pair => pair.words().bytes.any(c => c is '0'..='9'))
+  expect problem_with("{each("region", "background")} {name} soft 10 hard 20")
+    == if has_digit { Problem.extra_exposure } else { none }
+}
+
+test "an invisible character doesn't hide an exposure in a name" {
+  name = each("so\u{ad}ft 180", "soft\u{200b} 180", "soft \u{200b} 180")
+  expect problem_with("region sky {name} soft 10 hard 20") == :extra_exposure
+}
+
 test "a region that gives a filter's ticks twice is a mistake" (ticks: Ticks, filter: Filter) {
   extra = "{filter.name} {ticks}"
   line = each(
