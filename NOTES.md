@@ -64,8 +64,5 @@
 - A name may have several words, but no control characters, and some of it has to be visible. Names
   clash if they differ only in case, in invisible characters, or in how an accent was typed. Names
   that only look alike don't.
-- A name can't have `soft` or `hard` just before a whole number, seconds or stops, since that's likely
-  a second exposure, or two lines that have run together. That goes by their form and not their
-  size, so `soft +11` is refused too, and `soft -focus` isn't.
 - The program replaces any file at `--out`. That can't be the recipe, or the file or pipe that the
   card goes to. The card is printed after the save, and not at all if the save fails.

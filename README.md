@@ -54,6 +54,15 @@ code is still 0, and nothing goes to standard error.
 
     Warning: tool on the background (street) in steps 4, 8
 
+### Names
+A name can't have `soft` or `hard`, in any mix of capitals, just before a word that has a digit from
+0 to 9 in it, since that's likely two lines that have run together. Invisible characters don't hide
+it. So `Soft 180`, `soft 1,5s` and `hard 90° corner` are refused, while `soft shadow` and `window 2`
+are good names. The rule stops there. If neither of the first line's exposures has that form, as in
+`soft180 hard40`, `soft: 180 hard: 40` or `soft ten hard five`, the two lines are still read as one
+region, and only its long name on the card shows it. Nor is a line noticed that has run into a
+comment.
+
 ### One card in both hands
     cards 1
 

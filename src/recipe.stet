@@ -171,14 +171,12 @@ fn visible_part(name: Str) -> Text {
   unicode.words(visible).join(" ")
 }
 
-fn looks_like_amount(word: Str) -> Bool {
-  is_digits(word) or seconds.read(word) is not none or stops.has_form(word)
-}
-
-// Whether these words include an amount for a filter, such as `soft 180`.
-fn has_exposure(words: [Str]) -> Bool {
+// Whether a name seems to hold an exposure, even a miswritten one such as `Soft 1,5s`.
+fn has_exposure(name: Str) -> Bool {
+  lower = visible_part(name).lower_ascii()
+  words = unicode.words(lower)
   for at in 1..words.size {
-    if words[at - 1] is "soft" | "hard" and looks_like_amount(words[at]) { return true }
+    if words[at - 1] is "soft" | "hard" and words[at].bytes.any(c => c.is_digit()) { return true }
   }
 
   false
@@ -186,10 +184,10 @@ fn has_exposure(words: [Str]) -> Bool {
 
 fn Context.parse_region(self, words: [Str]) -> (Region, Written) {
   (name_words, written) = split_region(words)
+  name = name_words.join(" ")
 
   // The name is all the rest, so it would hide an exposure that's left over, or a whole region.
-  if has_exposure(name_words) { fail Problem.extra_exposure }
-  name = name_words.join(" ")
+  if has_exposure(name) { fail Problem.extra_exposure }
   if name.chars.any(c => c.is_unsafe_to_print()) { fail Problem.unsafe_name }
   if visible_part(name).is_empty() { fail Problem.bad_region }
   soft = @parse_exposure(written.soft, :soft)

@@ -236,8 +236,9 @@ test "a region that gives a filter's ticks twice is a mistake" (ticks: Ticks, fi
 }
 
 test "a name may have a filter's name in it, or a number" {
-  name = each("soft", "2 hard", "hard edge 2", "hard 90° corner", "shadow region")
+  name = each("soft", "2 hard", "hard edge 2", "shadow region", "soft shadow", "window 2")
   expect problem_with("region {name} soft 1 hard 2") is none
+  expect problem_with("region hard 90° corner soft 1 hard 2") == :extra_exposure
 }
 
 test "a zero-width space isn't a name, and doesn't make a new one" {
@@ -328,8 +329,9 @@ test "a bad tick line is blamed for itself, in its turn" {
 
 test "a name can't have a filter just before seconds" {
   filter = each("soft", "hard")
-  expect problem_with("region a {filter} {each("8s", "14.2s")} soft 1 hard 2") == :extra_exposure
-  expect problem_with("region 1950s {filter} {each("s", "edges", "2nds")} soft 1 hard 2") is none
+  expect problem_with("region a {filter} {each("8s", "14.2s", "2nds")} soft 1 hard 2")
+    == :extra_exposure
+  expect problem_with("region 1950s {filter} {each("s", "edges")} soft 1 hard 2") is none
 }
 
 test "stops count from the background through the same filter, wherever its line is" {
@@ -383,11 +385,11 @@ test "a bad background is blamed for itself, and not the stops before it" {
 
 test "a name can't have a filter just before stops" {
   filter = each("soft", "hard")
-  for amount in ["+1", "-0.25", "+4/3", "+11"] {
+  for amount in ["+1", "-0.25", "+4/3", "+11", "1/2"] {
     expect problem_with("region a {filter} {amount} soft 1 hard 2") == :extra_exposure
   }
 
-  for word in ["-", "-focus", "+ edge", "1/2"] {
+  for word in ["-", "-focus", "+ edge"] {
     expect problem_with("region +1 {filter} {word} soft 1 hard 2") is none
   }
 }
