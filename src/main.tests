@@ -930,3 +930,12 @@ test "two lines that have run together are refused, even if the first is miswrit
     "line {line}: a line has room for one region, with one soft and one hard exposure",
   )
 }
+
+test "a device as --out is refused, and is sent nothing" with scenarios {
+  with_tool(() => {
+    write_file("/dev/tty", "")
+    expect run_command("street --out /dev/tty")
+      == refusal(2, "--out is a device, which could alter the program")
+    expect read_file("/dev/tty") == ""
+  })
+}
