@@ -124,6 +124,8 @@ fn read_back(wanted: Recipe, bytes: [u8]) -> List<Step> {
   program.steps
 }
 
+fn null_device() -> Path { "/dev/null" }
+
 // The program can't go to the recipe's file, or to the same place as the card.
 fn refuse_if_in_use(recipe_path: Path, out: Path) {
   if io.is_same_file(recipe_path, out) {
@@ -152,6 +154,13 @@ fn run(recipe_path: Path, out: Path, scale: Percent?) {
 
   claim before io.save(path, _, _) {
     path == out and io.is_same_file(recipe_path, out) returned false
+  }
+
+  // A device may not pass on the bytes that it's given, so none is sent any, apart from /dev/null.
+  claim before io.save(path, _, _) {
+    io.is_same_file(path, null_device()) returned true or any io.stat(examined) returned found {
+      examined == path and found?.kind != :char_device and found?.kind != :block_device
+    }
   }
 
   claim never uses files except [files.read, io.save]
