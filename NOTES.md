@@ -27,6 +27,8 @@
 12. The card's seconds are exactly the saved ticks times the tick's length.
 13. With `cards 1`, no addition lights more than one region. No recipe is turned down because of it.
 14. `cards 2` gives the same program and cue card as no `cards` line, byte for byte.
+15. If it exits with 0, `--out` got exactly the program on the card. So no device is sent anything,
+    apart from /dev/null.
 
 ## Other rules
 - One hand works any one region: it shades it during the base exposure, or holds a card that lets
@@ -66,3 +68,4 @@
   that only look alike don't.
 - The program replaces any file at `--out`. That can't be the recipe, or the file or pipe that the
   card goes to. The card is printed after the save, and not at all if the save fails.
+- A mistake in the recipe is reported before a device at `--out` is.

@@ -13,7 +13,8 @@ Build it with `stet build`, which needs a C compiler. Keep tmp/main.foreign besi
 
     tmp/main examples/street.txt --out tmp/street.timer
 
-That saves the program, for this recipe:
+`--out` can't be a device such as a terminal or a serial port, even through a link, since that could
+alter the bytes. Only /dev/null is allowed. The command above saves the program for this recipe:
 
     # Rue Mouffetard, 30 x 40. One tick is a tenth of a second on my timer.
     minimum 10
@@ -122,7 +123,7 @@ seconds or stops, or if there's a scale:
 | Exit code | Meaning |
 |-|-|
 | 1 | The recipe can't be arranged. Each exposure that's in the way is named. |
-| 2 | The recipe or the command line has a mistake, or the recipe can't be read. |
+| 2 | The recipe or the command line has a mistake, `--out` is a device, or the recipe can't be read. |
 | 3 | The program couldn't be saved, or its card couldn't be printed. |
 | 4 | The old reader didn't find the recipe's light in the program, which is a bug. It isn't saved. |
 
@@ -176,10 +177,12 @@ It's only tested that these reach the printed card, and that each change of filt
 - The recipe that's planned, checked and named on the card is the one parsed from RECIPE, with the
   scale from the command line.
 - Only the plan's bytes are saved, only to `--out`, and only once they've passed the check below and
-  `--out` has been found not to be the recipe. No other file is changed, so a refusal changes none.
+  `--out` has been found not to be the recipe, or a device other than /dev/null. It's looked at
+  before the planning, and not again. No other file is changed, so a refusal changes none.
 - The card is made from the steps that the old reader found in those bytes. It's printed only after
   the save, and nothing else is printed to standard output, apart from `--help`. It's only tested
-  that `--out` is refused if it's the file or pipe that the card goes to. A terminal isn't refused.
+  that `--out` is refused if it's the file or pipe that the card goes to, and that /dev/null and
+  ordinary files aren't.
 - Given a good command line, it exits with 0 only if the program was saved and the whole card was
   printed. A failure gets its code from the table above, unless the command crashes or can't start.
   Without main.foreign beside it, it says so and exits with 2.

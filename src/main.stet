@@ -126,13 +126,22 @@ fn read_back(wanted: Recipe, bytes: [u8]) -> List<Step> {
 
 fn null_device() -> Path { "/dev/null" }
 
-// The program can't go to the recipe's file, or to the same place as the card.
-fn refuse_if_in_use(recipe_path: Path, out: Path) {
+fn is_device_other_than_null(path: Path) -> Bool {
+  io.stat(path)?.kind is some(:char_device | :block_device)
+    and not io.is_same_file(path, null_device())
+}
+
+// The program can't go to a device, to the recipe's file, or to the same place as the card.
+fn refuse_if_unfit(recipe_path: Path, out: Path) {
+  if is_device_other_than_null(out) {
+    fail failure(:bad_input, "--out is a device, which could alter the program")
+  }
+
   if io.is_same_file(recipe_path, out) {
     fail failure(:bad_input, "the program would overwrite the recipe")
   }
 
-  // A terminal or /dev/null keeps nothing that could be spoiled.
+  // The only device that gets this far is /dev/null, which keeps nothing that could be spoiled.
   if io.stat(out)?.kind != :char_device and io.is_same_file(out, "/dev/stdout") {
     fail failure(:bad_input, "the program and its cue card would go to the same place")
   }
@@ -182,7 +191,7 @@ fn run(recipe_path: Path, out: Path, scale: Percent?) {
   }
 
   wanted = read_recipe(recipe_path, scale)
-  refuse_if_in_use(recipe_path, out) catch io.Error(e) { fail unsaved(e) }
+  refuse_if_unfit(recipe_path, out) catch io.Error(e) { fail unsaved(e) }
   bytes = write_program(wanted)
   card = cue_card.render(wanted, read_back(wanted, bytes))
   io.save(out, bytes) catch e { fail unsaved(e) }
@@ -208,10 +217,13 @@ fn main() -> u8 {
   claim if run called { (result == 1) == (planner.plan failed _) }
   claim if run called { (result == 4) == (read_back failed _) }
 
-  // The user is only blamed for a bad recipe, or for using one file for two things. What's left is
-  // trouble with the output, which exits with 3.
+  // The user is only blamed for a bad recipe, a device, or using one file for two things. What's
+  // left is trouble with the output, which exits with 3.
   claim if run called {
-    (result == 2) == (read_recipe failed _ or io.is_same_file returned true)
+    (result == 2)
+      == (read_recipe failed _
+        or is_device_other_than_null returned true
+        or last io.is_same_file returned true)
   }
 
   claim if run called { result <= 4 }
