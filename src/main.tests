@@ -939,3 +939,87 @@ test "a device as --out is refused, and is sent nothing" with scenarios {
     expect read_file("/dev/tty") == ""
   })
 }
+
+test "a simple print has no needless change of tools" with scenarios {
+  expect_card(
+    """
+      minimum 10
+      pause 30
+      background street soft 120 hard 0
+      region face soft 100 hard 0
+      region hand soft 100 hard 0
+      region door soft 20 hard 0
+      """,
+    """
+      Cue card: 4 steps, 180 ticks in all
+
+      Step  Ticks  Action  Filter       Left hand            Right hand
+         1     30  pause   put in soft  get paddle for door
+         2    100  base    soft         shade door
+         3     30  pause                get paddle for face  get paddle for hand
+         4     20  base    soft         shade face           shade hand
+
+      Region  Soft wanted  Soft given  Hard wanted  Hard given
+      street          120         120            0           0
+      face            100         100            0           0
+      hand            100         100            0           0
+      door             20          20            0           0
+
+      """,
+  )
+}
+
+test "four regions are shaded in the fewest steps, the neediest first" with scenarios {
+  expect_card(
+    """
+      tick 0.1s
+      minimum 1s
+      pause 3s
+      cards 1
+      background quay soft 12s hard 6.5s
+      region soft shadow soft +0 hard -1/2
+      region window 1 soft +0 hard -1/4
+      region window 2 soft +0 hard -1/4
+      region Hard edge soft +0 hard -2/3
+      region sky soft +1/2 hard +0
+      """,
+    """
+      Cue card: 12 steps, 415 ticks in all (41.5s)
+
+      Step  Ticks  Seconds  Action    Filter       Left hand                   Right hand
+         1     30      3.0  pause     put in soft
+         2    120     12.0  base      soft
+         3     30      3.0  pause                  get card for sky            get card for sky
+         4     50      5.0  addition  soft         add to sky                  add to sky
+         5     30      3.0  pause     put in hard  get paddle for Hard edge    put down
+         6     24      2.4  base      hard         shade Hard edge
+         7     30      3.0  pause                  get paddle for soft shadow
+         8     19      1.9  base      hard         shade soft shadow
+         9     30      3.0  pause                  get paddle for window 1     get paddle for window 2
+        10     10      1.0  base      hard         shade window 1              shade window 2
+        11     30      3.0  pause                  put down                    put down
+        12     12      1.2  base      hard
+
+      Region       Soft written  Soft wanted  Soft given  Hard written  Hard wanted  Hard given
+      quay                  12s          120         120          6.5s           65          65
+      soft shadow            +0          120         120          -1/2           46          46
+      window 1               +0          120         120          -1/4           55          55
+      window 2               +0          120         120          -1/4           55          55
+      Hard edge              +0          120         120          -2/3           41          41
+      sky                  +1/2          170         170            +0           65          65
+
+      """,
+    Extras {
+      has_large_card: true,
+      tick: (1, 1),
+      written: [
+        ("12s", "6.5s"),
+        ("+0", "-1/2"),
+        ("+0", "-1/4"),
+        ("+0", "-1/4"),
+        ("+0", "-2/3"),
+        ("+1/2", "+0"),
+      ],
+    },
+  )
+}
