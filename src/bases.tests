@@ -1,6 +1,6 @@
 import random
 import ./every_shading { Shaded, every_shading }
-import ./every_sparing { is_impossible_to_spare }
+import ./every_sparing { is_impossible_to_spare, least_shade }
 import ./recipe { Region }
 
 // Describes the steps for these soft exposures, with a minimum of 10 and pauses of 30.
@@ -170,6 +170,69 @@ test "trying every base would seldom give a quicker plan" {
   expect prints.size == 1330
   expect slower <= most_slower
   expect lost_ticks <= most_lost
+}
+
+// The best that the quick search's bases allow, for a minimum of 3 and pauses of 5. `fewest` has
+// the steps that each shading of four regions takes.
+fn least_effort(recipe: Recipe, wanted: [Ticks], fewest: Map<Shaded, Int>) -> Effort? {
+  var efforts = List<Effort>()
+  for base in wanted.flat_map(ticks => [ticks - 3, ticks, ticks + 3]) {
+    shade = wanted.map(ticks => least_shade(ticks, base, 3))
+    needed = shade.filter(ticks => ticks > 0)
+    if base < 3 or needed.size > 4 { continue }
+    shaded = Shaded { base, shade: needed + List.filled(4 - needed.size, 0) }
+    step_count = fewest.get(shaded) else continue
+
+    extra = List.filled_by(wanted.size, at => Ticks(wanted[at] - (base - shade[at])))
+    added = effort(recipe, additions.schedule(extra, :soft, 3, recipe.cards))
+    efforts.push(Effort {
+      disturbs_background: added.disturbs_background
+        or (recipe.background is some(region) and shade[region] > 0),
+      running_ticks: added.running_ticks + base + 5 * step_count,
+      tool_ticks: added.tool_ticks + shade.sum(),
+    })
+  }
+
+  efforts.min()
+}
+
+test "no base with up to four regions to shade could be done better in fewer steps" {
+  set_time_limit(120s)
+  fewest = every_shading(longest: 16, minimum: 3, region_count: 4)
+  var rng = random.new(1)
+  for _ in 0..2000 {
+    drawn = List.filled_by(rng.between(2, 7), _ => rng.between(2, 13))
+    wanted = drawn.map(ticks => Ticks(if ticks < 3 { 0 } else { ticks }))
+    background: Size? = if rng.below(2) == 0 { 0 } else { none }
+    recipe = Recipe { ..soft_recipe(wanted, 3, 5, background), cards: Cards(rng.between(1, 2)) }
+    least = least_effort(recipe, wanted, fewest) else continue
+    expect effort(recipe, arrange(recipe, wanted, :soft)) <= least
+  }
+}
+
+// A hand that's drawn as 4 is empty.
+type Hand = Int where 0 <= it <= 4
+type KnownSteps = List<(Hand, Hand, u32)> where 1 <= it.size <= 7
+
+test "a print takes no more steps than any shading of four regions that gives it, however long" (
+  drawn: KnownSteps,
+  spare: u32,
+  has_short_steps: Bool,
+) {
+  minimum = 1 + Int(spare) / 16
+  var light = List.filled(5, 0)
+  for (left, right, distance) in drawn {
+    ticks = minimum + if has_short_steps { Int(distance) % 3 } else { Int(distance) / 16 }
+    for region in 0..5 {
+      if region == 4 or (region != left and region != right) { light[region] += ticks }
+    }
+  }
+
+  wanted = light.map(ticks => Ticks(ticks))
+  recipe = soft_recipe(wanted, minimum, minimum, background: 4)
+  chosen = effort(recipe, arrange(recipe, wanted, :soft))
+  expect not chosen.disturbs_background
+  expect chosen.running_ticks <= light[4] + minimum * drawn.size
 }
 
 // Draws 1,000 prints, and counts those with a tool on the background that may be needless. Each

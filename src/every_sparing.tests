@@ -5,7 +5,7 @@
 const patience = 3000
 
 // The least shade that leaves a region owed nothing, or a whole step, when the base is over.
-fn least_shade(owed: Int, base: Int, minimum: Int) -> Int {
+pub fn least_shade(owed: Int, base: Int, minimum: Int) -> Int {
   if owed == base or owed >= base + minimum { return 0 }
   if owed <= base - minimum { return base - owed }
   overshaded = max(base - owed + minimum, minimum)
