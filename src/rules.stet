@@ -196,6 +196,22 @@ fn check_tools(exposure: Exposure, region_count: Size) -> Bool {
   }
 }
 
+pub fn check_delivery(exposures: [Exposure], ticks: [Ticks], filter: Filter, minimum: Int) -> Bool {
+  claim result == delivers(exposures, ticks, filter, minimum)
+
+  for exposure in exposures {
+    if exposure.filter != filter or exposure.ticks < minimum { return false }
+    if not check_tools(exposure, ticks.size) { return false }
+  }
+
+  for region, amount in ticks {
+    given = exposures.sum(exposure => if exposure.lights(region) { Int(exposure.ticks) } else { 0 })
+    if given != amount { return false }
+  }
+
+  true
+}
+
 // Applies the rules to steps that nothing is proved about, such as those that C returns.
 pub fn check(recipe: Recipe, steps: [Step]) -> Bool {
   claim result == prints(recipe, steps)
