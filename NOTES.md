@@ -29,6 +29,8 @@
 14. `cards 2` gives the same program and cue card as no `cards` line, byte for byte.
 15. If it exits with 0, `--out` got exactly the program on the card. So no device is sent anything,
     apart from /dev/null.
+16. Wherever a base of the quick search has at most four regions to shade, the fewest steps that can
+    do that shading are among the plans tried. They only replace a plan that they beat.
 
 ## Other rules
 - One hand works any one region: it shades it during the base exposure, or holds a card that lets

@@ -55,6 +55,16 @@ code is still 0, and nothing goes to standard error.
 
     Warning: tool on the background (street) in steps 4, 8
 
+### Few changes of tools
+Wherever a base that's tried has at most four regions to shade, the fewest steps that can do that
+shading are among the plans, however long the exposures. The region that still needs the most shade
+goes first, a tie gives the earlier region the left hand, and an unshaded step comes last. A tool
+that's already held stays in its hand.
+
+The rule stops there. A base with five or more regions to shade can still get needless steps, and so
+can the additions. It tries no other bases than the quick search does (see "Of the searches"), and
+shades no region for longer than it needs in order to save a step.
+
 ### Names
 A name can't have `soft` or `hard`, in any mix of capitals, just before a word that has a digit from
 0 to 9 in it, since that's likely two lines that have run together. Invisible characters don't hide
@@ -159,9 +169,12 @@ plan and the card.
   a minimum step above and below them, with one way of shading for each.
 - Its choice is only replaced if it has a tool on the background, and the fuller search finds a plan
   that has none.
+- Last, the quick search's bases are tried again, with the search for the fewest steps. The plan so
+  far stays just as it is, unless one of those is better.
 
-Both can miss a better plan, even for a print of a few regions. It's only tested how often they do,
-and that the planner uses their choice.
+It's only tested that those steps are the fewest, and are found whenever there are any. All three
+searches can miss a better plan, even for a print of a few regions. It's only tested how often they
+do, and that the planner uses their choice.
 
 **Of the bytes:** they hold the plan's steps as legacy/timer.h lays them out. src/layout.stet is
 that layout, written out by hand.
@@ -195,7 +208,9 @@ memory or time, or a crash anywhere else.
 Nothing is proved about the C code. So the steps that the old reader returns are checked for exact
 light, the minimum, a long enough pause before each exposure, tools that make sense, and one region
 in each addition with `cards 1`. It's proved that this check passes just the steps that keep those
-rules. The writer also checks, as it runs, that its counts fit in 32 bits.
+rules. The writer also checks, as it runs, that its counts fit in 32 bits. The search for the fewest
+steps checks each of its answers for exact light, the minimum and the tools, and would drop one that
+failed.
 
 ### Only tested
 - **Parsing,** that is, that the recipe which is read is the one that you wrote, and that `cards 2`
@@ -210,6 +225,9 @@ rules. The writer also checks, as it runs, that its counts fit in 32 bits.
   card in both hands.
 - **The C module:** that it reads timer.h's layout, accepts just the tools that a plan may have, and
   packs the same bytes as the new writer. So it's only tested that a good recipe never exits with 4.
+- **The fewest steps, and their order.** They're compared with trying every step, for every shading
+  of four regions with a base of up to 14 ticks and a minimum of 3, and for shorter ones with 1 and
+  2. Prints that are made from drawn steps, of any length, have to take no more steps than those.
 - **How much the searches miss.** They're compared with trying every step, and the tests fail if
   they do worse than today. In small prints, the quick search misses 138 of 3,672 possible shadings,
   and the background gets a tool in 2 of 4,229 prints that needn't have one. Of 1,000 random prints
@@ -222,11 +240,10 @@ rules. The writer also checks, as it runs, that its counts fit in 32 bits.
   | 100 to 400 | 8 to 14 | 70% to 130% | 2 |
   | 30 to 80 | 2 to 6 | 50% to 160% | 1 |
 
-  In one run of 20,000 of each, the misses were 0, 22, 25 and 13. They're more common in a print of
-  a hundred regions whose shading keeps both hands busy for nearly all of the base. One card spares
-  the background just when two do. Trying every base would give a quicker plan for 24 of 1,330 small
-  prints, or for 38 with `cards 1`. That doesn't count plans that shade the same base in fewer
-  steps.
+  In one run of 20,000 of each, the misses were at most 0, 22, 25 and 13. They're more common in a
+  print of ten regions or more whose shading keeps both hands busy for nearly all of the base. One
+  card spares the background just when two do. Trying every base, in its fewest steps, would give a
+  quicker plan for 83 of 1,330 small prints, or for 98 with `cards 1`.
 - That soft comes before hard and a base before its additions, what the messages say, the exit code
   for a bad command line, and that a failed save, or two at once, leaves one whole program.
 

@@ -1,31 +1,42 @@
 // Chooses the base exposure that the regions share through one filter.
 
 import ./additions
+import ./fewest
 import ./preference { disturbs, holding_time, is_no_worse, running_time }
-import ./recipe { Cards, Minimum, Recipe }
+import ./recipe { Minimum, Recipe }
 import ./rules { delivers, few_need_shade, suits_cards }
 import ./shading
 import ./sparing { Goal }
 import ./steps { Exposure, Filter, Ticks }
 import ./timing { is_workable, longest_cut }
 
+// How a base is divided into steps.
+type Division =
+  | greedy  // This takes any number of regions to shade, but can waste steps or miss a tight fit.
+  | fewest  // This does neither, but takes at most four.
+
 // Each region takes as much of the base as it can, and the rest as an addition. One that's within
 // a minimum step of the base takes less of it, so that its shading and its addition are both long
 // enough.
 fn around_base(
-  base: Ticks,
+  recipe: Recipe,
   wanted: [Ticks],
   filter: Filter,
-  minimum: Minimum,
-  cards: Cards,
+  base: Ticks,
+  division: Division,
 ) -> List<Exposure>? {
-  require wanted.all(ticks => is_workable(ticks, minimum))
-  claim if result is some(exposures) { delivers(exposures, wanted, filter, minimum) }
-  claim if result is some(exposures) { suits_cards(exposures, cards) }
+  require wanted.all(ticks => is_workable(ticks, recipe.minimum))
+  claim if result is some(exposures) { delivers(exposures, wanted, filter, recipe.minimum) }
+  claim if result is some(exposures) { suits_cards(exposures, recipe.cards) }
 
+  Recipe { minimum, cards, .. } = recipe
   shares: List<Ticks> = wanted.map(ticks => longest_cut([ticks, base], minimum) else 0)
   extra: List<Ticks> = List.filled_by(wanted.size, at => Ticks(wanted[at] - shares[at]))
-  shaded = try shading.schedule(base, shares, filter, minimum)
+  shaded = try match division {
+    :greedy => shading.schedule(base, shares, filter, minimum)
+    :fewest => fewest.schedule(base, shares, filter, minimum)
+  }
+
   shaded + additions.schedule(extra, filter, minimum, cards)
 }
 
@@ -69,7 +80,44 @@ fn effort(recipe: Recipe, exposures: [Exposure]) -> Effort {
   }
 }
 
-// Tries each likely base once, with no more shading than each region needs.
+// Tries each likely base once, with no more shading than each region needs. The plan that it starts
+// with stays unless it's beaten.
+fn try_bases(
+  recipe: Recipe,
+  wanted: [Ticks],
+  filter: Filter,
+  division: Division,
+  take start: List<Exposure>,
+) -> List<Exposure> {
+  require wanted.all(ticks => is_workable(ticks, recipe.minimum))
+  proved require delivers(start, wanted, filter, recipe.minimum)
+    and suits_cards(start, recipe.cards)
+  claim delivers(result, wanted, filter, recipe.minimum)
+  claim suits_cards(result, recipe.cards)
+  claim result == start or not is_no_worse(recipe, start, result)
+  claim every base: Ticks {
+    if is_worth_trying(base, wanted, recipe.minimum)
+        and around_base(recipe, wanted, filter, base, division) returns some(other) {
+      is_no_worse(recipe, result, other)
+    }
+  }
+
+  var best = start
+  bases = candidates(wanted, recipe.minimum)
+  for at, base in bases {
+    invariant every tried in bases[..at] {
+      if around_base(recipe, wanted, filter, tried, division) returns some(other) {
+        is_no_worse(recipe, best, other)
+      }
+    }
+
+    exposures = around_base(recipe, wanted, filter, base, division) else continue
+    if effort(recipe, exposures) < effort(recipe, best) { best = exposures }
+  }
+
+  best
+}
+
 fn quick_search(recipe: Recipe, wanted: [Ticks], filter: Filter) -> List<Exposure> {
   require wanted.all(ticks => is_workable(ticks, recipe.minimum))
   claim delivers(result, wanted, filter, recipe.minimum)
@@ -81,30 +129,18 @@ fn quick_search(recipe: Recipe, wanted: [Ticks], filter: Filter) -> List<Exposur
   )
   claim every base: Ticks {
     if is_worth_trying(base, wanted, recipe.minimum)
-        and around_base(base, wanted, filter, recipe.minimum, recipe.cards) returns some(other) {
+        and around_base(recipe, wanted, filter, base, :greedy) returns some(other) {
       is_no_worse(recipe, result, other)
     }
   }
 
   // Additions with no base always work, so there's an answer even if no base does.
-  var best = additions.schedule(wanted, filter, recipe.minimum, recipe.cards)
-  bases = candidates(wanted, recipe.minimum)
-  for at, base in bases {
-    invariant every tried in bases[..at] {
-      if around_base(tried, wanted, filter, recipe.minimum, recipe.cards) returns some(other) {
-        is_no_worse(recipe, best, other)
-      }
-    }
-
-    exposures = around_base(base, wanted, filter, recipe.minimum, recipe.cards) else continue
-    if effort(recipe, exposures) < effort(recipe, best) { best = exposures }
-  }
-
-  best
+  no_base = additions.schedule(wanted, filter, recipe.minimum, recipe.cards)
+  try_bases(recipe, wanted, filter, :greedy, no_base)
 }
 
 // The fuller search is slower, so it only runs if the quick one puts a tool on the background.
-pub fn arrange(recipe: Recipe, wanted: [Ticks], filter: Filter) -> List<Exposure> {
+fn first_choice(recipe: Recipe, wanted: [Ticks], filter: Filter) -> List<Exposure> {
   require wanted.all(ticks => is_workable(ticks, recipe.minimum))
   claim delivers(result, wanted, filter, recipe.minimum)
   claim suits_cards(result, recipe.cards)
@@ -130,4 +166,26 @@ pub fn arrange(recipe: Recipe, wanted: [Ticks], filter: Filter) -> List<Exposure
   }
 
   best
+}
+
+// The fewest steps are tried last. Any sooner, they could win a tie, or keep the fuller search from
+// running and finding a better plan.
+pub fn arrange(recipe: Recipe, wanted: [Ticks], filter: Filter) -> List<Exposure> {
+  require wanted.all(ticks => is_workable(ticks, recipe.minimum))
+  claim delivers(result, wanted, filter, recipe.minimum)
+  claim suits_cards(result, recipe.cards)
+  claim if recipe.background is some(region) and few_need_shade(wanted, region, recipe.minimum) {
+    not disturbs(recipe, result)
+  }
+
+  claim result == first_choice(recipe, wanted, filter)
+    or not is_no_worse(recipe, first_choice(recipe, wanted, filter), result)
+  claim every base: Ticks {
+    if is_worth_trying(base, wanted, recipe.minimum)
+        and around_base(recipe, wanted, filter, base, :fewest) returns some(other) {
+      is_no_worse(recipe, result, other)
+    }
+  }
+
+  try_bases(recipe, wanted, filter, :fewest, first_choice(recipe, wanted, filter))
 }

@@ -1,7 +1,7 @@
 import random
 import ./every_shading { Shaded, every_shading }
 import ./every_sparing { is_impossible_to_spare, least_shade }
-import ./recipe { Region }
+import ./recipe { Cards, Region }
 
 // Describes the steps for these soft exposures, with a minimum of 10 and pauses of 30.
 fn outline(wanted: [Ticks], background: Size? = none, cards: Cards = 2) -> Text {
@@ -151,7 +151,12 @@ test "the background is left alone in most of the small prints where any plan co
 }
 
 test "trying every base would seldom give a quicker plan" {
-  (cards, most_slower, most_lost) = each((Cards(2), 24, 44), (Cards(1), 38, 71))
+  (cards, division, most_slower, most_lost) = each(
+    (Cards(2), Division.greedy, 24, 44),
+    (Cards(1), Division.greedy, 38, 71),
+    (Cards(2), Division.fewest, 83, 235),
+    (Cards(1), Division.fewest, 98, 264),
+  )
   var slower = 0, lost_ticks = 0
   prints = small_prints(20)
   for wanted in prints {
@@ -159,7 +164,7 @@ test "trying every base would seldom give a quicker plan" {
     chosen = arrange(recipe, wanted, :soft).sum(step => 5 + step.ticks)
     var quickest = chosen
     for base in 0..=26 {
-      exposures = around_base(Ticks(base), wanted, :soft, 3, cards) else continue
+      exposures = around_base(recipe, wanted, :soft, Ticks(base), division) else continue
       quickest = min(quickest, exposures.sum(step => 5 + step.ticks))
     }
 

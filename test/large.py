@@ -37,9 +37,13 @@ def processor_seconds():
     return usage.ru_utime + usage.ru_stime
 
 
-def check(region_count, least, most, background=None, cards=None):
-    """Returns the card. Any background comes first, with those ticks through each filter."""
+def check(region_count, least, most, background=None, cards=None, lighter=()):
+    """Returns the card. Any background comes first, with those ticks through each filter.
+
+    The last regions have the ticks in `lighter`.
+    """
     wanted = [[random.randint(least, most) for _filter in range(2)] for _ in range(region_count)]
+    wanted[region_count - len(lighter):] = [[ticks, ticks] for ticks in lighter]
     if background:
         wanted[0] = [background, background]
     with open("recipe", "w") as recipe:
@@ -69,6 +73,13 @@ for cards in [None, 1]:
     card = check(100, 870, 905, background=900, cards=cards)
     assert processor_seconds() - start < 1
     assert "shade r0" not in card and "add to r0" not in card
+
+# A few regions are shaded in the fewest steps, here two for each filter, however long they are.
+start = processor_seconds()
+base = 2**32 - 1
+card = check(100, base, base, background=base, lighter=[base - 10**9] * 2 + [10**9])
+assert card.startswith("Cue card: 8 steps")
+assert processor_seconds() - start < 1
 
 check(1000, MINIMUM, 100_000, cards=1)
 check(300, 2**32 - 100_000, 2**32 - 1, cards=1)
