@@ -1023,3 +1023,17 @@ test "four regions are shaded in the fewest steps, the neediest first" with scen
     },
   )
 }
+
+test "a blank Braille cell or an object's placeholder makes no name, and no new one"
+    with scenarios {
+  start = "minimum 10\npause 30\nbackground street soft 120 hard 40\n"
+  blank = each("\u{2800}", "\u{fffc}")
+  expect_mistake(
+    "{start}region {blank} soft 100 hard 40\n",
+    "line 4: expected a name and two exposures, as in `region sky soft 180 hard 40`",
+  )
+  expect_mistake(
+    "{start}region sky soft 100 hard 40\nregion sky{blank} soft 180 hard 40\n",
+    "line 5: an earlier region has the same name",
+  )
+}
