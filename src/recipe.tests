@@ -256,8 +256,38 @@ test "no invisible character makes a name, or tells two apart, wherever it stand
   }
 }
 
+// These are written out, so that they don't depend on the code's idea of what's invisible.
+table Unseen         | chars: Str {
+  nothing            | ""
+  zero_width_space   | "\u{200b}"
+  soft_hyphen        | "\u{ad}"
+  hangul_filler      | "\u{3164}"
+  blank_braille_cell | "\u{2800}"
+  object_placeholder | "\u{fffc}"
+}
+
+test "a name is judged by what can be seen of it, whatever is mixed in" (
+  first: Unseen,
+  rest: List<Unseen>,
+) {
+  (seen, problem) = each(
+    (" ", Problem.bad_region),
+    ("E\u{301}té", Problem.repeated_name),
+    ("a soft 1", Problem.extra_exposure),
+  )
+  var name: Text = first.chars
+  for at, letter in seen.char_list() {
+    name.push_char(letter)
+    if rest.get(at) is some(unseen) { name.add(unseen.chars) }
+  }
+
+  expect problem_with("region {name} soft 1 hard 1") == problem
+  expect problem_with("region {name}\u{2801} soft 1 hard 1")
+    == if problem == :extra_exposure { problem } else { none }
+}
+
 test "a name keeps the invisible characters that its script or its emoji needs" {
-  name = each("نیم\u{200c}رخ", "sun ☀\u{fe0f}")
+  name = each("نیم\u{200c}رخ", "sun ☀\u{fe0f}", "\u{2801}\u{2800}\u{2803}")
   expect parse("minimum 1\npause 1\nregion {name} soft 1 hard 1").regions[0].name == name
 }
 
