@@ -65,9 +65,6 @@
 - A recipe is UTF-8, and `#` begins a comment. Only its first mistake is reported. A line that needs
   the `tick` or `background` line isn't judged further while what it needs there has a mistake.
 - A line ends at LF, CR LF or CR, or at any of Unicode's other line breaks.
-- A name may have several words, but no control characters, and some of it has to be visible. Names
-  clash if they differ only in case, in invisible characters, or in how an accent was typed. Names
-  that only look alike don't.
 - The program replaces any file at `--out`. That can't be the recipe, or the file or pipe that the
   card goes to. The card is printed after the save, and not at all if the save fails.
 - A mistake in the recipe is reported before a device at `--out` is.

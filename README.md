@@ -66,6 +66,14 @@ can the additions. It tries no other bases than the quick search does (see "Of t
 shades no region for longer than it needs in order to save a step.
 
 ### Names
+A name may have several words, but no control characters, and some of it has to be visible. Names
+clash if they differ only in case, in invisible characters, or in how an accent was typed. The
+invisible characters are those that Unicode calls default ignorable, such as a zero-width space, and
+also U+2800 (the blank Braille cell) and U+FFFC (an object's placeholder). They stay in the name on
+the card. The rule stops there. Any other character counts as visible, even if your font leaves it
+blank, and names that only look alike don't clash, as with a Latin and a Cyrillic `a`. U+2800 isn't
+a space either, so `left` and `edge` with it between them clash with `leftedge`, and not `left edge`.
+
 A name can't have `soft` or `hard`, in any mix of capitals, just before a word that has a digit from
 0 to 9 in it, since that's likely two lines that have run together. Invisible characters don't hide
 it. So `Soft 180`, `soft 1,5s` and `hard 90° corner` are refused, while `soft shadow` and `window 2`

@@ -165,9 +165,15 @@ fn Context.parse_exposure(self, word: Str, filter: Filter) -> Ticks {
   rounding.nearest_tick(@exact_exposure(word, filter)) else fail @excess_in(word)
 }
 
+// Unicode doesn't call the blank Braille cell or an object's placeholder ignorable, but both can
+// look blank.
+fn is_invisible(c: Char) -> Bool {
+  unicode.is_default_ignorable(c) or c is '\u{2800}' | '\u{fffc}'
+}
+
 // The name as it would look on the card, without characters such as a zero-width space.
 fn visible_part(name: Str) -> Text {
-  visible = unicode.split_where(name, c => unicode.is_default_ignorable(c)).join("")
+  visible = unicode.split_where(name, is_invisible).join("")
   unicode.words(visible).join(" ")
 }
 
