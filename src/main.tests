@@ -1037,3 +1037,10 @@ test "a blank Braille cell or an object's placeholder makes no name, and no new 
     "line 5: an earlier region has the same name",
   )
 }
+
+test "a background that's too long is blamed, and not the stops before it" with scenarios {
+  expect_mistake(
+    "minimum 10\npause 30\nregion face soft +0 hard +0\nbackground street soft 5000000000 hard 40\n",
+    "line 4: ticks have to be a whole number from 0 to 4294967295",
+  )
+}
