@@ -329,8 +329,8 @@ test "the tick line comes once, with one length in seconds above 0" {
   expect parse("tick 1s\ntick 1s") fails Mistake { problem: :repeated, line: 2 }
 }
 
-fn mistake_in(text: Str) -> Mistake? {
-  _ = parse(text) catch mistake { return mistake }
+fn mistake_in(text: Str, scale: Percent? = none) -> Mistake? {
+  _ = parse(text, scale) catch mistake { return mistake }
   none
 }
 
@@ -411,6 +411,44 @@ test "a bad background is blamed for itself, and not the stops before it" {
   expect mistake_in("{start}background b {exposures}") == Mistake { problem, line: 2 }
   expect mistake_in("{start}sky\nbackground b {exposures}")
     == Mistake { problem: :unknown_line, line: 2 }
+}
+
+type WholeStops = Int where -10 <= it <= 10
+
+// The background is drawn as a share of the longest that fits, so that about half are too long.
+test "stops are too long only if their background isn't, whatever the scale" (
+  share: u8,
+  change: WholeStops,
+  scale: Percent?,
+  filter: Filter,
+  is_in_seconds: Bool,
+) {
+  percent = scale else 100
+  limit = 100 * max_ticks + 50  // the least that's too long, in hundredths of a tick
+  ticks = (limit - 1) / percent * (Int(share) + 1) / 128 + each(0, 1)
+  amount = if is_in_seconds { "{ticks}s" } else { "{ticks}" }
+  signed = if change < 0 { "{change}" } else { "+{change}" }
+  (region, background) = match filter {
+    :soft => ("soft {signed} hard +0", "soft {amount} hard 40")
+    :hard => ("soft +0 hard {signed}", "soft 40 hard {amount}")
+  }
+
+  start = "tick 1s\nminimum 1\npause 1\n"
+  text = "{start}region face {region}\nbackground street {background}"
+  if ticks * percent >= limit {
+    expect mistake_in(text, scale)?.line == 5
+    expect mistake_in(text, scale) == mistake_in("{start}\nbackground street {background}", scale)
+  } else if ticks * percent * 2.pow(max(change, 0)) >= limit {
+    expect mistake_in(text, scale) == Mistake { problem: :too_long, line: 4 }
+  } else {
+    expect mistake_in(text, scale) is none
+  }
+}
+
+test "stops that no background could make right are still their own line's mistake" {
+  (amount, problem) = each(("+1s", Problem.bad_stops), ("+11", Problem.extreme_stops))
+  expect mistake_in("region a soft {amount} hard 1\nbackground b soft 5000000000 hard 1")
+    == Mistake { problem, line: 1 }
 }
 
 test "a name can't have a filter just before stops" {
