@@ -1,10 +1,9 @@
 # Notes
 
 ## Open questions
-- With `cards 1`, what should the cues be when the same card is needed on both sides of a change of
-  filter? Both columns would read "keep", which leaves no hand for the filter (rule 8). For now the
-  left reads "keep" and the right "put down, take back", as they do for two tools. Can one hand hold
-  the large card while the lamp is off, or should both put it down?
+- Should stops that are miswritten or over 10, such as `+1s` or `+11`, wait for a later background
+  that's too long? For now their own line is named, since it's the first with a mistake, and no
+  background could make it right.
 
 ## Rules that must always hold
 1. Each region gets exactly the ticks that I asked for, through each filter. Rule 10 says which
@@ -51,7 +50,8 @@
 - A filter may have additions and no base. One that no region wants has no steps.
 - A tool that's needed in two exposures running stays in the same hand.
 - Changing the filter takes a hand. If both would keep their tools, the right hand's cue is "put
-  down, take back". The pause is no longer for that, and the saved program is the same.
+  down, take back". The pause is no longer for that, and the saved program is the same. That goes
+  for a card in both hands too, since one hand can hold it while the lamp is off.
 - `minimum` and `pause` are both required, once each and in any order, with at least one region.
 - `cards` is optional, and may come anywhere, once. It's just `1` or `2`, so `01` is a mistake.
 - The minimum, the pause and each exposure come to at most 4,294,967,295 ticks, the most that a step
@@ -63,7 +63,9 @@
 - Seconds and stops need a digit on each side of a point, so `.5s`, `5.s` and `+.5` are mistakes.
 - `--scale 100%` changes no exposure, but the card still says so and shows what was written.
 - A recipe is UTF-8, and `#` begins a comment. Only its first mistake is reported. A line that needs
-  the `tick` or `background` line isn't judged further while what it needs there has a mistake.
+  the `tick` or `background` line isn't judged further while what it needs there has a mistake. That
+  includes a background whose exposure through that filter is too long, after any scale. If that
+  fits and the stops don't, the region's line is named.
 - A line ends at LF, CR LF or CR, or at any of Unicode's other line breaks.
 - The program replaces any file at `--out`. That can't be the recipe, or the file or pipe that the
   card goes to. The card is printed after the save, and not at all if the save fails.

@@ -138,21 +138,25 @@ fn split_region(words: [Str]) -> ([Str], Written) {
   (words[..words.size - 4], Written { soft, hard })
 }
 
-// What stops count from. A mistake in it is blamed on the background's line.
+fn Context.percent(self) -> Percent { @scale else 100 }
+
+// What stops count from, before any scale. A mistake in it is blamed on the background's line.
 fn Context.background_ticks(self, filter: Filter) -> Size {
   line = @background else fail Problem.no_background
   {
     (_name, written) = split_region(line.words)
     word = if filter == :soft { written.soft } else { written.hard }
     if stops.is_signed(word) { fail Problem.own_stops }
-    @count_ticks(word)
+    ticks = @count_ticks(word)
+    if rounding.nearest_tick(Exact { ticks, percent: @percent() }) is none { fail @excess_in(word) }
+    ticks
   } catch Problem(problem) {
     fail LineMistake { problem, line: line.number }
   }
 }
 
 fn Context.exact_exposure(self, word: Str, filter: Filter) -> Exact {
-  percent: Percent = @scale else 100
+  percent = @percent()
   if not stops.is_signed(word) { return Exact { ticks: @count_ticks(word), percent } }
   if not stops.has_form(word) { fail Problem.bad_stops }
   change = stops.read(word) else fail Problem.extreme_stops

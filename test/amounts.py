@@ -69,6 +69,16 @@ def run(lines, *options):
         return outcome, program.read()
 
 
+def find_too_long(at, written, wanted, background):
+    """Returns the region to blame for this one's first exposure that's too long, or counts from one."""
+    for word, ticks, base in zip(written[at], wanted[at], wanted[background]):
+        if word[0] in "+-" and base > MAX_TICKS:
+            return background
+        if ticks > MAX_TICKS:
+            return at
+    return None
+
+
 def check(written, background, tick, percent, minimum=10, pause=30):
     """Returns the exit code."""
     wanted = [
@@ -80,10 +90,10 @@ def check(written, background, tick, percent, minimum=10, pause=30):
     lines += [f"tick {tick}s"] if tick else []
     outcome, program = run(lines, *(["--scale", f"{percent}%"] if percent else []))
 
-    too_long = [at for at, pair in enumerate(wanted) if max(pair) > MAX_TICKS]
+    too_long = {find_too_long(at, written, wanted, background) for at in range(len(wanted))} - {None}
     if too_long:
         assert outcome.returncode == 2 and program == b"the last program", lines
-        assert f"line {too_long[0] + 1}: " in outcome.stderr, lines
+        assert f"line {min(too_long) + 1}: " in outcome.stderr, lines
         return 2
 
     plain, plain_program = run(region_lines(wanted, background) + [f"minimum {minimum}", f"pause {pause}"])
