@@ -175,8 +175,8 @@ plan and the card.
 **Of the searches,** which choose the best plan that they find, by the order in NOTES.md:
 - The quick search tries additions with no base. Then it tries each region's ticks as the base, and
   a minimum step above and below them, with one way of shading for each.
-- Its choice is only replaced if it has a tool on the background, and the fuller search finds a plan
-  that has none.
+- The fuller search only replaces that choice if it has a tool on the background, and only with a
+  plan that has none.
 - Last, the quick search's bases are tried again, with the search for the fewest steps. The plan so
   far stays just as it is, unless one of those is better.
 
@@ -203,7 +203,7 @@ It's only tested that these reach the printed card, and that each change of filt
 - The card is made from the steps that the old reader found in those bytes. It's printed only after
   the save, and nothing else is printed to standard output, apart from `--help`. It's only tested
   that `--out` is refused if it's the file or pipe that the card goes to, and that /dev/null and
-  ordinary files aren't.
+  ordinary files are accepted.
 - Given a good command line, it exits with 0 only if the program was saved and the whole card was
   printed. A failure gets its code from the table above, unless the command crashes or can't start.
   Without main.foreign beside it, it says so and exits with 2.
