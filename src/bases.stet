@@ -5,7 +5,7 @@ import ./fewest
 import ./preference { disturbs, holding_time, is_no_worse, running_time }
 import ./recipe { Minimum, Recipe }
 import ./rules { delivers, few_need_shade, suits_cards }
-import ./shading
+import ./greedy
 import ./sparing { Goal }
 import ./steps { Exposure, Filter, Ticks }
 import ./timing { is_workable, longest_cut }
@@ -33,7 +33,7 @@ fn around_base(
   shares: List<Ticks> = wanted.map(ticks => longest_cut([ticks, base], minimum) else 0)
   extra: List<Ticks> = List.filled_by(wanted.size, at => Ticks(wanted[at] - shares[at]))
   shaded = try match division {
-    :greedy => shading.schedule(base, shares, filter, minimum)
+    :greedy => greedy.schedule(base, shares, filter, minimum)
     :fewest => fewest.schedule(base, shares, filter, minimum)
   }
 

@@ -33,7 +33,7 @@ const all_pairs: [Pair; 11] = [
   (resting, resting),
 ]
 
-// The time that's left for each job. Resting counts twice while both hands do it.
+// The time that remains for each job. Resting counts twice while both hands do it.
 type Time = Int where 0 <= it <= 2 * max_ticks
 type Times = [Time; job_count]
 
@@ -51,12 +51,12 @@ fn total(times: Times, group: u8) -> Int {
   sum
 }
 
-// Returns none if either job hasn't that much time left.
+// Returns none if either job has less time than that.
 fn spend(times: Times, pair: Pair, ticks: Ticks) -> Times? {
-  var left = times
-  left[pair.0] = try Time.of(left[pair.0] - ticks)
-  left[pair.1] = try Time.of(left[pair.1] - ticks)
-  left
+  var rest = times
+  rest[pair.0] = try Time.of(rest[pair.0] - ticks)
+  rest[pair.1] = try Time.of(rest[pair.1] - ticks)
+  rest
 }
 
 // Whether one step for each pair, at least as long as the minimum, can use up just these times.
@@ -66,8 +66,8 @@ fn spend(times: Times, pair: Pair, ticks: Ticks) -> Times? {
 // has to be even. Nothing else can be in the way: this is Tutte's condition for a perfect
 // b-matching, in the form that it takes for five vertices.
 fn can_finish(times: Times, pairs: [Pair], minimum: Minimum) -> Bool {
-  var left = times
-  for pair in pairs { left = spend(left, pair, minimum) else return false }
+  var rest = times
+  for pair in pairs { rest = spend(rest, pair, minimum) else return false }
 
   for group in u8(1)..1 << job_count {
     var partners: u8 = 0
@@ -76,8 +76,8 @@ fn can_finish(times: Times, pairs: [Pair], minimum: Minimum) -> Bool {
       if has(group, b) { partners |= 1 << a }
     }
 
-    spare = total(left, partners) - total(left, group)
-    if spare < 0 or (spare == 0 and total(left, group & partners) % 2 == 1) { return false }
+    spare = total(rest, partners) - total(rest, group)
+    if spare < 0 or (spare == 0 and total(rest, group & partners) % 2 == 1) { return false }
   }
 
   true
@@ -105,7 +105,7 @@ fn longest_step(times: Times, pair: Pair, pairs: [Pair], minimum: Minimum) -> Ti
   var low: Ticks = minimum, high: Ticks = max_ticks
   while low < high {
     middle = (low + high + 1) / 2
-    if spend(times, pair, middle - minimum) is some(left) and can_finish(left, pairs, minimum) {
+    if spend(times, pair, middle - minimum) is some(rest) and can_finish(rest, pairs, minimum) {
       low = middle
     } else {
       high = middle - 1

@@ -8,29 +8,29 @@ import ./rules { delivers, light_from_all }
 import ./steps { Exposure, Filter, Hands, Ticks }
 import ./timing { longest_cut, most_owed }
 
-// What's left of the base exposure, and of each region's time in the shade.
-type Left { ticks: Ticks, shade: List<Ticks> }
+// What remains of the base exposure, and of each region's time in the shade.
+type Remaining { ticks: Ticks, shade: List<Ticks> }
 
 // A turn is whole unless it had to stop early, so as not to leave a sliver.
 type Turn { hands: Hands, ticks: Ticks, is_whole: Bool }
 
 // How long the hands could stay like this before the region has had all its shade, or all its
 // light.
-fn Left.limit(self, region: Size, hands: Hands) -> Ticks {
+fn Remaining.limit(self, region: Size, hands: Hands) -> Ticks {
   proved require region < @shade.size and @shade[region] <= @ticks
 
   if hands.has(region) { @shade[region] } else { @ticks - @shade[region] }
 }
 
-// The turn is long enough, and gives no region more shade or more light than it has left.
-spec fn Left.has_room_for(self, turn: Turn, minimum: Int) -> Bool {
+// The turn is long enough, and gives no region more shade or more light than it has remaining.
+spec fn Remaining.has_room_for(self, turn: Turn, minimum: Int) -> Bool {
   minimum <= turn.ticks <= @ticks and every region, shade in @shade {
     turn.ticks <= if turn.hands.has(region) { shade } else { @ticks - shade }
   }
 }
 
 // The longest turn with these hands, if it leaves no more shading than two hands have time for.
-fn Left.turn(self, hands: Hands, minimum: Minimum) -> Turn? {
+fn Remaining.turn(self, hands: Hands, minimum: Minimum) -> Turn? {
   proved require @shade.all(shade => shade <= @ticks)
   claim if result is some(turn) { turn.hands == hands and @has_room_for(turn, minimum) }
 
@@ -46,7 +46,7 @@ fn Left.turn(self, hands: Hands, minimum: Minimum) -> Turn? {
 
 // The region that needs the most shade is always in hand. A whole turn is preferred, since one that
 // stops early tends to cost an extra step.
-fn Left.next_turn(self, minimum: Minimum) -> Turn? {
+fn Remaining.next_turn(self, minimum: Minimum) -> Turn? {
   proved require @shade.all(shade => shade <= @ticks)
   claim if result is some(turn) { @has_room_for(turn, minimum) }
   claim if result is some(Turn { hands, .. }) {
@@ -81,17 +81,17 @@ pub fn schedule(base: Ticks, shares: [Ticks], filter: Filter, minimum: Minimum) 
   claim terminates
 
   var exposures = List<Exposure>()
-  var left = Left { ticks: base, shade: shares.map(share => Ticks(base - share)) }
-  while left.ticks > 0 {
-    invariant every region, shade in left.shade {
-      shade <= left.ticks
-        and light_from_all(exposures, region, filter) + left.ticks - shade == shares[region]
+  var remaining = Remaining { ticks: base, shade: shares.map(share => Ticks(base - share)) }
+  while remaining.ticks > 0 {
+    invariant every region, shade in remaining.shade {
+      shade <= remaining.ticks
+        and light_from_all(exposures, region, filter) + remaining.ticks - shade == shares[region]
     }
 
-    Turn { hands, ticks, .. } = try left.next_turn(minimum)
-    if hands.left is some(region) { left.shade[region] -= ticks }
-    if hands.right is some(region) { left.shade[region] -= ticks }
-    left.ticks -= ticks
+    Turn { hands, ticks, .. } = try remaining.next_turn(minimum)
+    if hands.left is some(region) { remaining.shade[region] -= ticks }
+    if hands.right is some(region) { remaining.shade[region] -= ticks }
+    remaining.ticks -= ticks
     exposures.push(Exposure { filter, action: :base, hands, ticks })
   }
 
