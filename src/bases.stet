@@ -8,16 +8,14 @@ import ./rules { delivers, few_need_shade, suits_cards }
 import ./greedy
 import ./sparing { Goal }
 import ./steps { Exposure, Filter, Ticks }
-import ./timing { is_workable, longest_cut }
+import ./timing { is_workable, share_of_base }
 
 // How a base is divided into steps.
 type Division =
   | greedy  // This takes any number of regions to shade, but can waste steps or miss a tight fit.
   | fewest  // This does neither, but takes at most four.
 
-// Each region takes as much of the base as it can, and the rest as an addition. One that's within
-// a minimum step of the base takes less of it, so that its shading and its addition are both long
-// enough.
+// The plan that shades each region down to its share of this base, and then adds what it's owed.
 fn around_base(
   recipe: Recipe,
   wanted: [Ticks],
@@ -30,7 +28,7 @@ fn around_base(
   claim if result is some(exposures) { suits_cards(exposures, recipe.cards) }
 
   Recipe { minimum, cards, .. } = recipe
-  shares: List<Ticks> = wanted.map(ticks => longest_cut([ticks, base], minimum) else 0)
+  shares: List<Ticks> = wanted.map(ticks => share_of_base(ticks, base, minimum))
   extra: List<Ticks> = List.filled_by(wanted.size, at => Ticks(wanted[at] - shares[at]))
   shaded = try match division {
     :greedy => greedy.schedule(base, shares, filter, minimum)

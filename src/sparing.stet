@@ -10,7 +10,7 @@ import ./rules {
   delivers, few_need_shade, has_proper_tools, light_from, light_from_all, needs_shade, suits_cards,
 }
 import ./steps { Exposure, Filter, Hands, Ticks }
-import ./timing { is_workable, longest_cut, most_owed }
+import ./timing { is_workable, most_owed, share_of_base }
 
 // Drafts are kept up to this many regions in all, so that a large print doesn't take long.
 const regions_in_drafts = 600
@@ -60,7 +60,7 @@ fn Goal.least_shade(self, owed: [Ticks]) -> List<Ticks> {
   }
 
   base = owed[@background]
-  owed.map(ticks => Ticks(base - (longest_cut([ticks, base], @minimum) else 0)))
+  owed.map(ticks => Ticks(base - share_of_base(ticks, base, @minimum)))
 }
 
 // Adds a step, unless it's too short, or would leave some region with too much light or owed a

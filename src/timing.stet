@@ -18,6 +18,13 @@ pub fn longest_cut(amounts: [Ticks], minimum: Minimum) -> Ticks? {
   if cut >= minimum { cut } else { none }
 }
 
+// How much of a base a region takes: as much as it can, with the rest of its ticks as an addition.
+// One that's within a minimum step of the base takes less, so that its shading and its addition are
+// both long enough.
+pub fn share_of_base(ticks: Ticks, base: Ticks, minimum: Minimum) -> Ticks {
+  longest_cut([ticks, base], minimum) else 0
+}
+
 // Finds the region that's owed the most, leaving out those that the hands are busy with. A tie goes
 // to the first.
 pub fn most_owed(owed: [Ticks], busy: Hands) -> Size? {

@@ -11,3 +11,9 @@ test "the longest cut is the one that trying every length finds" {
     }
   }
 }
+
+test "a region takes all of a base that it can, unless that would leave a sliver" {
+  shares = [0, 100, 119, 120, 121, 130].map(ticks => share_of_base(Ticks(ticks), 120, 10))
+  expect shares == [0, 100, 109, 120, 110, 120]
+  expect share_of_base(12, 15, 10) == 0
+}
