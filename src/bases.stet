@@ -2,13 +2,14 @@
 
 import ./additions
 import ./fewest
-import ./preference { disturbs, holding_time, is_no_worse, running_time }
-import ./recipe { Minimum, Recipe }
-import ./rules { delivers, few_need_shade, suits_cards }
+import ./goal { Goal }
 import ./greedy
-import ./sparing { Goal }
-import ./steps { Exposure, Filter, Ticks }
-import ./timing { is_workable, share_of_base }
+import ./preference { disturbs, holding_time, is_no_worse, running_time }
+import ./recipe { Minimum }
+import ./rules { few_need_shade }
+import ./sparing
+import ./steps { Exposure, Ticks }
+import ./timing { share_of_base }
 
 // How a base is divided into steps.
 type Division =
@@ -16,18 +17,10 @@ type Division =
   | fewest  // This does neither, but takes at most four.
 
 // The plan that shades each region down to its share of this base, and then adds what it's owed.
-fn around_base(
-  recipe: Recipe,
-  wanted: [Ticks],
-  filter: Filter,
-  base: Ticks,
-  division: Division,
-) -> List<Exposure>? {
-  require wanted.all(ticks => is_workable(ticks, recipe.minimum))
-  claim if result is some(exposures) { delivers(exposures, wanted, filter, recipe.minimum) }
-  claim if result is some(exposures) { suits_cards(exposures, recipe.cards) }
+fn around_base(goal: Goal, base: Ticks, division: Division) -> List<Exposure>? {
+  claim if result is some(plan) { goal.is_met_by(plan) }
 
-  Recipe { minimum, cards, .. } = recipe
+  Goal { wanted, filter, minimum, cards, .. } = goal
   shares: List<Ticks> = wanted.map(ticks => share_of_base(ticks, base, minimum))
   extra: List<Ticks> = List.filled_by(wanted.size, at => Ticks(wanted[at] - shares[at]))
   shaded = try match division {
@@ -65,102 +58,83 @@ data Effort { disturbs_background: Bool, running_ticks: Int, tool_ticks: Int }
 
 Effort is Ordered
 
-fn effort(recipe: Recipe, exposures: [Exposure]) -> Effort {
-  claim result.disturbs_background == disturbs(recipe, exposures)
-  claim result.running_ticks == running_time(recipe, exposures)
+fn effort(goal: Goal, exposures: [Exposure]) -> Effort {
+  claim result.disturbs_background == disturbs(goal, exposures)
+  claim result.running_ticks == running_time(goal, exposures)
   claim result.tool_ticks == holding_time(exposures)
 
   Effort {
-    disturbs_background: recipe.background is some(region)
+    disturbs_background: goal.background is some(region)
       and exposures.any(exposure => exposure.hands.has(region)),
-    running_ticks: exposures.sum(exposure => recipe.pause_ticks() + exposure.ticks),
+    running_ticks: exposures.sum(exposure => goal.pause + exposure.ticks),
     tool_ticks: exposures.sum(exposure => exposure.hands.tool_count() * exposure.ticks),
   }
 }
 
 // Tries each likely base once, with no more shading than each region needs. The plan that it starts
 // with stays unless it's beaten.
-fn try_bases(
-  recipe: Recipe,
-  wanted: [Ticks],
-  filter: Filter,
-  division: Division,
-  take start: List<Exposure>,
-) -> List<Exposure> {
-  require wanted.all(ticks => is_workable(ticks, recipe.minimum))
-  proved require delivers(start, wanted, filter, recipe.minimum)
-    and suits_cards(start, recipe.cards)
-  claim delivers(result, wanted, filter, recipe.minimum)
-  claim suits_cards(result, recipe.cards)
-  claim result == start or not is_no_worse(recipe, start, result)
+fn try_bases(goal: Goal, division: Division, take start: List<Exposure>) -> List<Exposure> {
+  proved require goal.is_met_by(start)
+  claim goal.is_met_by(result)
+  claim result == start or not is_no_worse(goal, start, result)
   claim every base: Ticks {
-    if is_worth_trying(base, wanted, recipe.minimum)
-        and around_base(recipe, wanted, filter, base, division) returns some(other) {
-      is_no_worse(recipe, result, other)
+    if is_worth_trying(base, goal.wanted, goal.minimum)
+        and around_base(goal, base, division) returns some(other) {
+      is_no_worse(goal, result, other)
     }
   }
 
   var best = start
-  bases = candidates(wanted, recipe.minimum)
+  bases = candidates(goal.wanted, goal.minimum)
   for at, base in bases {
     invariant every tried in bases[..at] {
-      if around_base(recipe, wanted, filter, tried, division) returns some(other) {
-        is_no_worse(recipe, best, other)
-      }
+      if around_base(goal, tried, division) returns some(other) { is_no_worse(goal, best, other) }
     }
 
-    exposures = around_base(recipe, wanted, filter, base, division) else continue
-    if effort(recipe, exposures) < effort(recipe, best) { best = exposures }
+    exposures = around_base(goal, base, division) else continue
+    if effort(goal, exposures) < effort(goal, best) { best = exposures }
   }
 
   best
 }
 
-fn quick_search(recipe: Recipe, wanted: [Ticks], filter: Filter) -> List<Exposure> {
-  require wanted.all(ticks => is_workable(ticks, recipe.minimum))
-  claim delivers(result, wanted, filter, recipe.minimum)
-  claim suits_cards(result, recipe.cards)
+fn quick_search(goal: Goal) -> List<Exposure> {
+  claim goal.is_met_by(result)
   claim is_no_worse(
-    recipe,
+    goal,
     result,
-    additions.schedule(wanted, filter, recipe.minimum, recipe.cards),
+    additions.schedule(goal.wanted, goal.filter, goal.minimum, goal.cards),
   )
   claim every base: Ticks {
-    if is_worth_trying(base, wanted, recipe.minimum)
-        and around_base(recipe, wanted, filter, base, :greedy) returns some(other) {
-      is_no_worse(recipe, result, other)
+    if is_worth_trying(base, goal.wanted, goal.minimum)
+        and around_base(goal, base, :greedy) returns some(other) {
+      is_no_worse(goal, result, other)
     }
   }
 
   // Additions with no base always work, so there's an answer even if no base does.
-  no_base = additions.schedule(wanted, filter, recipe.minimum, recipe.cards)
-  try_bases(recipe, wanted, filter, :greedy, no_base)
+  no_base = additions.schedule(goal.wanted, goal.filter, goal.minimum, goal.cards)
+  try_bases(goal, :greedy, no_base)
 }
 
 // The fuller search is slower, so it only runs if the quick one puts a tool on the background.
-fn first_choice(recipe: Recipe, wanted: [Ticks], filter: Filter) -> List<Exposure> {
-  require wanted.all(ticks => is_workable(ticks, recipe.minimum))
-  claim delivers(result, wanted, filter, recipe.minimum)
-  claim suits_cards(result, recipe.cards)
-  claim if recipe.background is some(region) and few_need_shade(wanted, region, recipe.minimum) {
-    not disturbs(recipe, result)
+fn first_choice(goal: Goal) -> List<Exposure> {
+  claim goal.is_met_by(result)
+  claim if goal.background is some(region) and few_need_shade(goal.wanted, region, goal.minimum) {
+    not disturbs(goal, result)
   }
 
   // The quick search's plan only gives way to one that spares the background where it doesn't.
-  claim result == quick_search(recipe, wanted, filter)
-    or (disturbs(recipe, quick_search(recipe, wanted, filter)) and not disturbs(recipe, result))
-  claim if recipe.background is some(background)
-      and disturbs(recipe, quick_search(recipe, wanted, filter)) {
-    goal = Goal { wanted, background, filter, minimum: recipe.minimum, cards: recipe.cards }
-    every other in goal.plans() { is_no_worse(recipe, result, other) }
+  claim result == quick_search(goal)
+    or (disturbs(goal, quick_search(goal)) and not disturbs(goal, result))
+  claim if disturbs(goal, quick_search(goal)) {
+    every other in sparing.plans(goal) { is_no_worse(goal, result, other) }
   }
 
-  var best = quick_search(recipe, wanted, filter)
-  background = recipe.background else return best
-  if not effort(recipe, best).disturbs_background { return best }
-  goal = Goal { wanted, background, filter, minimum: recipe.minimum, cards: recipe.cards }
-  for exposures in goal.plans() {
-    if effort(recipe, exposures) < effort(recipe, best) { best = exposures }
+  var best = quick_search(goal)
+  if not effort(goal, best).disturbs_background { return best }
+  for exposures in sparing.plans(goal) {
+    if effort(goal, exposures) < effort(goal, best) { best = exposures }
   }
 
   best
@@ -168,22 +142,19 @@ fn first_choice(recipe: Recipe, wanted: [Ticks], filter: Filter) -> List<Exposur
 
 // The fewest steps are tried last. Any sooner, they could win a tie, or keep the fuller search from
 // running and finding a better plan.
-pub fn arrange(recipe: Recipe, wanted: [Ticks], filter: Filter) -> List<Exposure> {
-  require wanted.all(ticks => is_workable(ticks, recipe.minimum))
-  claim delivers(result, wanted, filter, recipe.minimum)
-  claim suits_cards(result, recipe.cards)
-  claim if recipe.background is some(region) and few_need_shade(wanted, region, recipe.minimum) {
-    not disturbs(recipe, result)
+pub fn arrange(goal: Goal) -> List<Exposure> {
+  claim goal.is_met_by(result)
+  claim if goal.background is some(region) and few_need_shade(goal.wanted, region, goal.minimum) {
+    not disturbs(goal, result)
   }
 
-  claim result == first_choice(recipe, wanted, filter)
-    or not is_no_worse(recipe, first_choice(recipe, wanted, filter), result)
+  claim result == first_choice(goal) or not is_no_worse(goal, first_choice(goal), result)
   claim every base: Ticks {
-    if is_worth_trying(base, wanted, recipe.minimum)
-        and around_base(recipe, wanted, filter, base, :fewest) returns some(other) {
-      is_no_worse(recipe, result, other)
+    if is_worth_trying(base, goal.wanted, goal.minimum)
+        and around_base(goal, base, :fewest) returns some(other) {
+      is_no_worse(goal, result, other)
     }
   }
 
-  try_bases(recipe, wanted, filter, :fewest, first_choice(recipe, wanted, filter))
+  try_bases(goal, :fewest, first_choice(goal))
 }

@@ -1,13 +1,21 @@
 import random
 import ./every_shading { Shaded, every_shading }
 import ./every_sparing { is_impossible_to_spare, least_shade }
-import ./recipe { Cards, Region }
+import ./recipe { Cards }
+
+fn soft_goal(
+  wanted: [Ticks],
+  minimum: Minimum,
+  pause: Ticks,
+  background: Size? = none,
+  cards: Cards = 2,
+) -> Goal {
+  Goal { wanted, filter: :soft, minimum, pause, cards, background }
+}
 
 // Describes the steps for these soft exposures, with a minimum of 10 and pauses of 30.
 fn outline(wanted: [Ticks], background: Size? = none, cards: Cards = 2) -> Text {
-  regions = wanted.map(soft => Region { name: "", soft, hard: 0 })
-  recipe = Recipe { minimum: 10, pause: 30, regions, cards, background }
-  arrange(recipe, wanted, :soft)
+  arrange(soft_goal(wanted, 10, 30, background, cards))
     .map(exposure => {
       tools = [exposure.hands.left, exposure.hands.right].filter_map(hand => hand)
       "{exposure.action.name} {exposure.ticks} {tools.sorted()}"
@@ -98,11 +106,6 @@ test "the fuller search chooses among plans with one card too" {
     == "base 15 [1, 2], addition 12 [1], addition 12 [2]"
 }
 
-fn soft_recipe(wanted: [Ticks], minimum: Minimum, pause: Ticks, background: Size?) -> Recipe {
-  regions = wanted.map(soft => Region { name: "", soft, hard: 0 })
-  Recipe { minimum, pause, regions, background }
-}
-
 // Every three exposures that are no light, or from a minimum of 3 up to `longest`.
 fn small_prints(longest: Int) -> List<List<Ticks>> {
   var amounts: List<Ticks> = [0], prints = List<List<Ticks>>()
@@ -141,7 +144,7 @@ test "the background is left alone in most of the small prints where any plan co
       if not is_possible { continue }
       possible += 1
       wanted = others + [Ticks(background_ticks)]
-      exposures = arrange(soft_recipe(wanted, 3, 5, background: 3), wanted, :soft)
+      exposures = arrange(soft_goal(wanted, 3, 5, background: 3))
       if exposures.any(exposure => exposure.hands.has(3)) { missed += 1 }
     }
   }
@@ -160,11 +163,11 @@ test "trying every base would seldom give a quicker plan" {
   var slower = 0, lost_ticks = 0
   prints = small_prints(20)
   for wanted in prints {
-    recipe = Recipe { ..soft_recipe(wanted, 3, 5, none), cards }
-    chosen = arrange(recipe, wanted, :soft).sum(step => 5 + step.ticks)
+    goal = soft_goal(wanted, 3, 5, cards: cards)
+    chosen = arrange(goal).sum(step => 5 + step.ticks)
     var quickest = chosen
     for base in 0..=26 {
-      exposures = around_base(recipe, wanted, :soft, Ticks(base), division) else continue
+      exposures = around_base(goal, Ticks(base), division) else continue
       quickest = min(quickest, exposures.sum(step => 5 + step.ticks))
     }
 
@@ -179,7 +182,8 @@ test "trying every base would seldom give a quicker plan" {
 
 // The best that the quick search's bases allow, for a minimum of 3 and pauses of 5. `fewest` has
 // the steps that each shading of four regions takes.
-fn least_effort(recipe: Recipe, wanted: [Ticks], fewest: Map<Shaded, Int>) -> Effort? {
+fn least_effort(goal: Goal, fewest: Map<Shaded, Int>) -> Effort? {
+  wanted = goal.wanted
   var efforts = List<Effort>()
   for base in wanted.flat_map(ticks => [ticks - 3, ticks, ticks + 3]) {
     shade = wanted.map(ticks => least_shade(ticks, base, 3))
@@ -189,10 +193,10 @@ fn least_effort(recipe: Recipe, wanted: [Ticks], fewest: Map<Shaded, Int>) -> Ef
     step_count = fewest.get(shaded) else continue
 
     extra = List.filled_by(wanted.size, at => Ticks(wanted[at] - (base - shade[at])))
-    added = effort(recipe, additions.schedule(extra, :soft, 3, recipe.cards))
+    added = effort(goal, additions.schedule(extra, :soft, 3, goal.cards))
     efforts.push(Effort {
       disturbs_background: added.disturbs_background
-        or (recipe.background is some(region) and shade[region] > 0),
+        or (goal.background is some(region) and shade[region] > 0),
       running_ticks: added.running_ticks + base + 5 * step_count,
       tool_ticks: added.tool_ticks + shade.sum(),
     })
@@ -209,9 +213,9 @@ test "no base with up to four regions to shade could be done better in fewer ste
     drawn = List.filled_by(rng.between(2, 7), _ => rng.between(2, 13))
     wanted = drawn.map(ticks => Ticks(if ticks < 3 { 0 } else { ticks }))
     background: Size? = if rng.below(2) == 0 { 0 } else { none }
-    recipe = Recipe { ..soft_recipe(wanted, 3, 5, background), cards: Cards(rng.between(1, 2)) }
-    least = least_effort(recipe, wanted, fewest) else continue
-    expect effort(recipe, arrange(recipe, wanted, :soft)) <= least
+    goal = soft_goal(wanted, 3, 5, background, Cards(rng.between(1, 2)))
+    least = least_effort(goal, fewest) else continue
+    expect effort(goal, arrange(goal)) <= least
   }
 }
 
@@ -234,8 +238,8 @@ test "a print takes no more steps than any shading of four regions that gives it
   }
 
   wanted = light.map(ticks => Ticks(ticks))
-  recipe = soft_recipe(wanted, minimum, minimum, background: 4)
-  chosen = effort(recipe, arrange(recipe, wanted, :soft))
+  goal = soft_goal(wanted, minimum, minimum, background: 4)
+  chosen = effort(goal, arrange(goal))
   expect not chosen.disturbs_background
   expect chosen.running_ticks <= light[4] + minimum * drawn.size
 }
@@ -249,7 +253,7 @@ fn misses(background: (Int, Int), others: (Int, Int), percent: (Int, Int)) -> In
     count = rng.between(others.0, others.1)
     drawn = List.filled_by(count, _ => rng.between(base * percent.0 / 100, base * percent.1 / 100))
     wanted = (drawn + [base]).map(ticks => Ticks(ticks))
-    exposures = arrange(soft_recipe(wanted, 10, 30, background: count), wanted, :soft)
+    exposures = arrange(soft_goal(wanted, 10, 30, background: count))
     has_tool = exposures.any(exposure => exposure.hands.has(count))
     if has_tool and not is_impossible_to_spare(base, drawn, 10) { missed += 1 }
   }

@@ -1,11 +1,12 @@
 // Turns a recipe into steps.
 
 import ./bases
+import ./goal { Goal }
 import ./recipe { Recipe }
 import ./rules {
-  adds_in_turn, delivers, has_no_long_pause, has_pauses, has_steady_hands, has_proper_tools,
-  is_exact, is_performable, is_unhurried, keeps_to_cards, light, light_from_all, prints,
-  spares_background, suits_cards,
+  adds_in_turn, has_no_long_pause, has_pauses, has_steady_hands, has_proper_tools, is_exact,
+  is_performable, is_unhurried, keeps_to_cards, light, light_from_all, prints, spares_background,
+  suits_cards,
 }
 import ./steps { Exposure, Filter, Hands, Step, Ticks }
 import ./timing { is_workable }
@@ -119,20 +120,19 @@ fn with_pauses(recipe: Recipe, exposures: [Exposure]) -> List<Step> {
   steps
 }
 
-fn plan_filter(recipe: Recipe, filter: Filter) -> List<Exposure> {
-  proved require not is_too_brief(recipe)
-
-  wanted: List<Ticks> = recipe.regions.map(region => region.wanted(filter))
-  bases.arrange(recipe, wanted, filter)
-}
-
 pub fn plan(recipe: Recipe) -> List<Step> {
   // A total can only overflow with hundreds of millions of regions.
   claim never panics except [prelude.Slice.sum]
   claim terminates
   claim fails == is_too_brief(recipe)
   claim if fails Unprintable { causes } { are_the_causes(recipe, causes) }
-  claim before bases.arrange(searched, _, _) { searched == recipe }
+  claim before bases.arrange(goal) {
+    goal.minimum == recipe.minimum
+      and goal.pause == max(recipe.pause, recipe.minimum)
+      and goal.cards == recipe.cards
+      and goal.background == recipe.background
+  }
+
   claim if succeeds { prints(recipe, result) }
   claim if succeeds { spares_background(recipe, result) }
   claim if succeeds { adds_in_turn(recipe, result) }
@@ -142,8 +142,8 @@ pub fn plan(recipe: Recipe) -> List<Step> {
 
   causes = find_too_brief(recipe)
   if not causes.is_empty() { fail Unprintable { causes } }
-  soft = plan_filter(recipe, :soft)
-  hard = plan_filter(recipe, :hard)
+  soft = bases.arrange(Goal(recipe, :soft))
+  hard = bases.arrange(Goal(recipe, :hard))
 
   // Neither filter's exposures add to the other's totals.
   prove every at, region in recipe.regions {
