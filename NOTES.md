@@ -29,7 +29,7 @@
   card at a time are tried, and a card's time counts once.
 - A region that's within a minimum step of the base is both shaded and added to.
 - A region is only shaded for longer than it needs, and given the difference back as an addition, if
-  the quick search would put a tool on the background and the fuller search finds a way not to.
+  the quick search would put a tool on the background and the sparing search finds a way not to.
 - A filter may have additions and no base. One that no region wants has no steps.
 - With more than two regions that need shade, at most 10 in 1,000 prints of each kind in README.md's
   table may have a needless tool on the background.

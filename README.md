@@ -175,7 +175,7 @@ plan and the card.
 **Of the searches,** which choose the best plan that they find, by the order in NOTES.md:
 - The quick search tries additions with no base. Then it tries each region's ticks as the base, and
   a minimum step above and below them, with one way of shading for each.
-- The fuller search only replaces that choice if it has a tool on the background, and only with a
+- The sparing search only replaces that choice if it has a tool on the background, and only with a
   plan that has none.
 - Last, the quick search's bases are tried again, with the search for the fewest steps. The plan so
   far stays just as it is, unless one of those is better.

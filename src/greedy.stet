@@ -1,7 +1,7 @@
 // Divides a base exposure into steps, so that two hands can do all of its shading.
 //
-// This takes the step that looks best and never goes back, so it can miss a tight fit. The planner
-// then uses another base, or fewest.stet.
+// This takes the step that looks best and never goes back, so it can miss a tight fit. The other
+// searches in search.stet make up for that.
 
 import ./recipe { Minimum }
 import ./rules { delivers, light_from_all }

@@ -1,6 +1,6 @@
 // Turns a recipe into steps.
 
-import ./bases
+import ./search
 import ./goal { Goal }
 import ./recipe { Recipe }
 import ./rules {
@@ -126,7 +126,7 @@ pub fn plan(recipe: Recipe) -> List<Step> {
   claim terminates
   claim fails == is_too_brief(recipe)
   claim if fails Unprintable { causes } { are_the_causes(recipe, causes) }
-  claim before bases.arrange(goal) {
+  claim before search.arrange(goal) {
     goal.minimum == recipe.minimum
       and goal.pause == max(recipe.pause, recipe.minimum)
       and goal.cards == recipe.cards
@@ -142,8 +142,8 @@ pub fn plan(recipe: Recipe) -> List<Step> {
 
   causes = find_too_brief(recipe)
   if not causes.is_empty() { fail Unprintable { causes } }
-  soft = bases.arrange(Goal(recipe, :soft))
-  hard = bases.arrange(Goal(recipe, :hard))
+  soft = search.arrange(Goal(recipe, :soft))
+  hard = search.arrange(Goal(recipe, :hard))
 
   // Neither filter's exposures add to the other's totals.
   prove every at, region in recipe.regions {

@@ -1,4 +1,4 @@
-// Searches for plans that keep tools off the background, for when the quick search finds none.
+// Finds the sparing search's plans, which keep tools off the background.
 //
 // The base is then just the background's ticks, and what's left to choose is the shading. This
 // builds many drafts of it side by side, a step at a time, and keeps the most promising. A region

@@ -67,7 +67,7 @@ check(1000, MINIMUM, 100_000)
 # Long exposures that are close together are the slowest to plan, since nearly every base works.
 check(300, 2**32 - 100_000, 2**32 - 1)
 
-# Nearly every region needs shade, and there's little time to spare, so it takes the fuller search.
+# Nearly every region needs shade, and there's little time to spare, so it takes the sparing search.
 for cards in [None, 1]:
     start = processor_seconds()
     card = check(100, 870, 905, background=900, cards=cards)

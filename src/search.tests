@@ -79,7 +79,7 @@ test "two regions are shaded for the whole base if nothing less will do" {
   expect outline([15, 12, 12], background: 0) == "base 15 [1, 2], addition 12 [1, 2]"
 }
 
-test "no pause splits a step of the fuller search in two" {
+test "no pause splits a step of the sparing search in two" {
   steps = outline([113, 125, 53, 68, 114, 79, 38, 132], background: 0)
   expect steps.starts_with("base 20 [5, 6], ") and not steps.contains("[0")
 }
@@ -99,7 +99,7 @@ test "a card's time in both hands counts once" {
   expect outline([120, 100, 100], cards: 1) == "base 100 [], addition 20 [0]"
 }
 
-test "the fuller search chooses among plans with one card too" {
+test "the sparing search chooses among plans with one card too" {
   expect outline([38, 14, 32], background: 0, cards: 1)
     == "base 24 [1, 2], base 14 [], addition 18 [2]"
   expect outline([15, 12, 12], background: 0, cards: 1)
