@@ -73,28 +73,16 @@ fn all_exposures() -> List<Exposure> {
 test "the card takes the printer from any exposure to any other, and back" {
   names = street.regions.map(region => region.name)
   wanted = street.regions.map(region => (Int(region.soft), Int(region.hard)))
-  recipe = Recipe { ..street, background: each(none, 0, 2) }
-  for first in all_exposures() {
-    for second in all_exposures() {
-      var steps = List<Step>()
-      for exposure in [first, second, first] { steps += [:pause(30), :expose(exposure)] }
-      expect act_out(render(recipe, steps), names, wanted, recipe.background).steps == steps
-    }
-  }
-}
-
-test "with one card too, it takes the printer from any exposure to any other, and back" {
-  names = street.regions.map(region => region.name)
-  wanted = street.regions.map(region => (Int(region.soft), Int(region.hard)))
-  recipe = Recipe { ..street, cards: 1, background: each(none, 2) }
-  exposures = all_exposures().filter(lit => lit.action == :base or lit.hands.tool_count() == 1)
+  recipe = Recipe { ..street, cards: each(1, 2), background: each(none, 0, 2) }
+  extras = Extras { has_large_card: recipe.cards == 1 }
+  exposures =
+    all_exposures().filter(lit => lit.action == :base or lit.hands.tool_count() <= recipe.cards)
   for first in exposures {
     for second in exposures {
       var steps = List<Step>()
       for exposure in [first, second, first] { steps += [:pause(30), :expose(exposure)] }
-      card = render(recipe, steps)
-      done = act_out(card, names, wanted, recipe.background, Extras { has_large_card: true })
-      expect done.steps == as_noted(steps, true)
+      done = act_out(render(recipe, steps), names, wanted, recipe.background, extras)
+      expect done.steps == as_noted(steps, extras.has_large_card)
     }
   }
 }

@@ -1,5 +1,6 @@
 // Finds every way to shade a few regions by trying all steps in all orders. It calls none of the
-// code, so the tests can measure how much the greedy search misses.
+// code, so the tests can measure how much greedy.stet misses, and check that fewest.stet and the
+// searches together take the fewest steps.
 
 // A base exposure's length, and how long each region is shaded during it.
 pub data Shaded { base: Int, shade: List<Int> }

@@ -1,5 +1,5 @@
 // Finds out whether any plan at all leaves the background alone, by trying every step. It calls
-// none of the code, so the tests can measure how much the search misses.
+// none of the code, so the tests can measure how much the searches miss.
 
 // Settling a very tight print can take hours, so the search stops after this many positions.
 const patience = 3000

@@ -1,27 +1,26 @@
 import ./every_shading { Shaded, every_shading }
-
-// Returns each step's left hand, right hand and ticks, for a minimum of 10.
-fn turns(base: Ticks, shares: [Ticks]) -> List<(Size?, Size?, Int)>? {
-  exposures = try schedule(base, shares, :soft, 10)
-  exposures.map(step => (step.hands.left, step.hands.right, step.ticks))
-}
+import ./samples { turns }
 
 test "the region that needs the most shade goes first, and the unshaded step last" {
-  expect turns(150, [130, 150, 130, 50]) == [(3, none, 100), (0, 2, 20), (none, none, 30)]
+  expect schedule(150, [130, 150, 130, 50], :soft, 10).map(turns)
+    == [(3, none, 100), (0, 2, 20), (none, none, 30)]
 }
 
 test "what counts is the shade that a region still needs" {
-  expect turns(180, [70, 130, 110]) == [(0, 1, 50), (2, none, 70), (0, none, 60)]
+  expect schedule(180, [70, 130, 110], :soft, 10).map(turns)
+    == [(0, 1, 50), (2, none, 70), (0, none, 60)]
 }
 
 test "a fifth region to shade is left to the other searches" {
-  expect turns(90, [80, 80, 80, 80, 90]) == [(0, 1, 10), (2, 3, 10), (none, none, 70)]
-  expect turns(90, [80, 80, 80, 80, 80]) is none
+  expect schedule(90, [80, 80, 80, 80, 90], :soft, 10).map(turns)
+    == [(0, 1, 10), (2, 3, 10), (none, none, 70)]
+  expect schedule(90, [80, 80, 80, 80, 80], :soft, 10) is none
 }
 
 test "the longest base is divided too" {
-  expect turns(max_ticks, [max_ticks]) == [(none, none, max_ticks)]
-  expect turns(max_ticks, [0, max_ticks - 10, 10]) == [(0, 2, max_ticks - 10), (0, 1, 10)]
+  expect schedule(max_ticks, [max_ticks], :soft, 10).map(turns) == [(none, none, max_ticks)]
+  expect schedule(max_ticks, [0, max_ticks - 10, 10], :soft, 10).map(turns)
+    == [(0, 2, max_ticks - 10), (0, 1, 10)]
 }
 
 // Expects the region that has the most shade to come in each step's left hand, or the earliest

@@ -1,28 +1,25 @@
 import ./every_shading { Shaded, every_shading }
-
-// Returns each step's left hand, right hand and ticks, for a minimum of 10.
-fn turns(base: Ticks, shares: [Ticks]) -> List<(Size?, Size?, Int)>? {
-  exposures = try schedule(base, shares, :soft, 10)
-  exposures.map(step => (step.hands.left, step.hands.right, step.ticks))
-}
+import ./samples { turns }
 
 test "a base that needs no shading is one step" {
-  expect turns(120, [120, 120]) == [(none, none, 120)]
+  expect schedule(120, [120, 120], :soft, 10).map(turns) == [(none, none, 120)]
 }
 
 test "two regions are shaded together" {
-  expect turns(120, [100, 90]) == [(1, 0, 20), (1, none, 10), (none, none, 90)]
+  expect schedule(120, [100, 90], :soft, 10).map(turns)
+    == [(1, 0, 20), (1, none, 10), (none, none, 90)]
 }
 
 test "regions are shaded in turn if together they would leave a sliver" {
-  expect turns(120, [100, 95]) == [(1, none, 25), (0, none, 20), (none, none, 75)]
+  expect schedule(120, [100, 95], :soft, 10).map(turns)
+    == [(1, none, 25), (0, none, 20), (none, none, 75)]
 }
 
 test "three regions can keep both hands busy for the whole base" {
-  expect turns(90, [30, 30, 30]) == [(0, 1, 30), (2, 0, 30), (1, 2, 30)]
+  expect schedule(90, [30, 30, 30], :soft, 10).map(turns) == [(0, 1, 30), (2, 0, 30), (1, 2, 30)]
 }
 
-test "a third hand is never called for" { expect turns(90, [29, 30, 30]) is none }
+test "a third hand is never called for" { expect schedule(90, [29, 30, 30], :soft, 10) is none }
 
 test "with a minimum of one tick, all shading that two hands have time for is arranged" (
   length: u8,
@@ -35,11 +32,13 @@ test "with a minimum of one tick, all shading that two hands have time for is ar
 }
 
 test "the third region is shaded out of turn, if the second would leave a sliver" {
-  expect turns(33, [22, 21, 12]) == [(2, 0, 11), (1, none, 12), (2, none, 10)]
+  expect schedule(33, [22, 21, 12], :soft, 10).map(turns)
+    == [(2, 0, 11), (1, none, 12), (2, none, 10)]
 }
 
 test "a turn stops early if no whole one fits" {
-  expect turns(41, [21, 21, 21]) == [(0, 1, 10), (2, 0, 10), (1, 2, 10), (none, none, 11)]
+  expect schedule(41, [21, 21, 21], :soft, 10).map(turns)
+    == [(0, 1, 10), (2, 0, 10), (1, 2, 10), (none, none, 11)]
 }
 
 // The limits here are what the search achieves today. Lower them if it improves, and don't raise

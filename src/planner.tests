@@ -1,11 +1,6 @@
-import ./recipe { Cards, Minimum, Region }
+import ./recipe { Cards }
+import ./samples { recipe_of }
 import ./steps { max_ticks }
-
-fn recipe_of(exposures: [(Ticks, Ticks)], minimum: Minimum = 10, pause: Ticks = 30) -> Recipe {
-  var regions = List<Region>()
-  for at, (soft, hard) in exposures { regions.push(Region { name: "r{at}", soft, hard }) }
-  Recipe { minimum, pause, regions }
-}
 
 // Acts out the steps on a sheet of paper, and expects the spec's rules. It calls none of the code.
 fn expect_printed(recipe: Recipe, steps: [Step]) {

@@ -1,7 +1,8 @@
 import random
 import ./every_shading { Shaded, every_shading }
 import ./every_sparing { is_impossible_to_spare, least_shade }
-import ./recipe { Cards }
+import ./recipe { Cards, Recipe }
+import ./samples { recipe_of }
 
 fn soft_goal(
   wanted: [Ticks],
@@ -10,7 +11,8 @@ fn soft_goal(
   background: Size? = none,
   cards: Cards = 2,
 ) -> Goal {
-  Goal { wanted, filter: :soft, minimum, pause, cards, background }
+  recipe = recipe_of(wanted.map(soft => (soft, Ticks(0))), minimum, pause)
+  Goal(Recipe { ..recipe, cards, background }, :soft)
 }
 
 // Describes the steps for these soft exposures, with a minimum of 10 and pauses of 30.
