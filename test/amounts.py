@@ -1,18 +1,18 @@
 #!/usr/bin/env python3
 """Runs the built program on recipes in seconds and stops, and on the same ones written out in ticks.
 
-The ticks are worked out here from the ticket's words, with fractions and 200-digit decimals.
+The ticks are worked out here by rule 1 in NOTES.md, with fractions and 200-digit decimals.
 """
 import decimal
 import math
 import os
 import random
-import resource
-import struct
 import subprocess
 from collections import Counter
 from decimal import Decimal
 from fractions import Fraction
+
+from support import under_a_second, unpack
 
 MAX_TICKS = 2**32 - 1
 decimal.getcontext().prec = 200
@@ -106,7 +106,8 @@ def check(written, background, tick, percent, minimum=10, pause=30):
 
 def check_card(card, program, written, wanted, tick, percent):
     heading, steps, totals = [part.splitlines() for part in card.split("\n\n")]
-    saved = [ticks for _, _, ticks, _, _ in struct.iter_unpack("<BBIII", program[12:-4])]
+    _region_count, saved_steps = unpack(program)
+    saved = [step.ticks for step in saved_steps]
     time = f" ({in_seconds(sum(saved), tick)}s)" if tick else ""
     assert heading[0].endswith(" in all" + time + (f", scaled to {percent}%" if percent else "")), card
 
@@ -139,17 +140,11 @@ def check_drawn():
     return check(written, background, tick, percent)
 
 
-def processor_seconds():
-    usage = resource.getrusage(resource.RUSAGE_CHILDREN)
-    return usage.ru_utime + usage.ru_stime
-
-
 random.seed(1)
 exit_codes = Counter(check_drawn() for _ in range(300))
 assert sorted(exit_codes) == [0, 1, 2] and exit_codes[0] > 100, exit_codes
 
 # Long exposures with the largest denominator take the largest numbers to round.
 hundred = [["429496729.5s"] * 2] + [[f"-{at}/100", f"-{at + 900}/100"] for at in range(1, 100)]
-start = processor_seconds()
-assert check(hundred, 0, "0.1", 99) == 0
-assert processor_seconds() - start < 1
+with under_a_second():
+    assert check(hundred, 0, "0.1", 99) == 0

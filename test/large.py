@@ -2,22 +2,18 @@
 """Runs the built program on large recipes, and totals the saved bytes without any of its code."""
 import os
 import random
-import resource
-import struct
 import subprocess
-import zlib
+
+from support import under_a_second, unpack
 
 MINIMUM, PAUSE = 10, 30
 
 
 def total_light(program, cards):
-    magic, region_count, step_count = struct.unpack_from("<4sII", program)
-    assert magic == b"DKT1" and len(program) == 16 + 14 * step_count
-    assert program[-4:] == struct.pack("<I", zlib.crc32(program[:-4]))
-
+    region_count, steps = unpack(program)
     light = [[0, 0] for _ in range(region_count)]
     paused = 0
-    for action, filter_code, ticks, *hands in struct.iter_unpack("<BBIII", program[12:-4]):
+    for action, filter_code, ticks, *hands in steps:
         assert ticks >= MINIMUM
         if action == 0:
             paused = ticks
@@ -30,11 +26,6 @@ def total_light(program, cards):
             if (region + 1 in hands) == (action == 2):
                 light[region][filter_code - 1] += ticks
     return light
-
-
-def processor_seconds():
-    usage = resource.getrusage(resource.RUSAGE_CHILDREN)
-    return usage.ru_utime + usage.ru_stime
 
 
 def check(region_count, least, most, background=None, cards=None, lighter=()):
@@ -69,17 +60,15 @@ check(300, 2**32 - 100_000, 2**32 - 1)
 
 # Nearly every region needs shade, and there's little time to spare, so it takes the sparing search.
 for cards in [None, 1]:
-    start = processor_seconds()
-    card = check(100, 870, 905, background=900, cards=cards)
-    assert processor_seconds() - start < 1
+    with under_a_second():
+        card = check(100, 870, 905, background=900, cards=cards)
     assert "shade r0" not in card and "add to r0" not in card
 
 # A few regions are shaded in the fewest steps, here two for each filter, however long they are.
-start = processor_seconds()
 base = 2**32 - 1
-card = check(100, base, base, background=base, lighter=[base - 10**9] * 2 + [10**9])
+with under_a_second():
+    card = check(100, base, base, background=base, lighter=[base - 10**9] * 2 + [10**9])
 assert card.startswith("Cue card: 8 steps")
-assert processor_seconds() - start < 1
 
 check(1000, MINIMUM, 100_000, cards=1)
 check(300, 2**32 - 100_000, 2**32 - 1, cards=1)
