@@ -7,8 +7,9 @@ import system
 import ./cue_card
 import ./layout { holds_program }
 import ./old_timer { OldTimer }
+import ./parser { Mistake }
 import ./planner { TooBrief, Unprintable }
-import ./recipe { Mistake, Recipe }
+import ./recipe { Recipe }
 import ./rounding { Percent }
 import ./rules
 import ./steps { Program, Step }
@@ -57,14 +58,14 @@ fn unsaved(cause: io.Error) -> Failure {
 
 fn read_recipe(path: Path, scale: Percent?) -> Recipe {
   claim before io.read_text(source, _) { source == path }
-  claim before recipe.parse(parsed, used) {
+  claim before parser.parse(parsed, used) {
     used == scale and any io.read_text(_, _) returned text { text == parsed }
   }
 
-  claim if succeeds { recipe.parse returned result }
+  claim if succeeds { parser.parse returned result }
 
   text = io.read_text(path) catch e { fail failure(:bad_input, "{e}") }
-  recipe.parse(text, scale) catch Mistake { problem, line } {
+  parser.parse(text, scale) catch Mistake { problem, line } {
     place = if line is some(number) { "line {number}: " } else { "" }
     fail failure(:bad_input, "{place}{problem.message}")
   }

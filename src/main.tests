@@ -32,7 +32,7 @@ test "the program is saved, and the card is of what the old reader finds in it" 
     outcome = run_command("street --out out")
     saved = OldTimer.read(read_file_bytes("out") else panic("the program was saved"))
     expect saved.region_count == 3
-    expect outcome == CommandResult { stdout: cue_card.render(recipe.parse(street), saved.steps) }
+    expect outcome == CommandResult { stdout: cue_card.render(parser.parse(street), saved.steps) }
     expect outcome.stdout.ends_with("""
       wall            120         120           40          40
       face            100         100           40          40
@@ -173,8 +173,8 @@ test "two runs that save to one file leave one whole program" with scenarios {
 }
 
 test "a program that the old reader refuses, or reads as other light, is stopped" {
-  wanted = recipe.parse(street)
-  other = recipe.parse(each(street.replace("180", "181"), street + "\nregion edge soft 0 hard 0"))
+  wanted = parser.parse(street)
+  other = parser.parse(each(street.replace("180", "181"), street + "\nregion edge soft 0 hard 0"))
   expect read_back(wanted, write_program(other)) fails Failure { trouble: :misread, .. }
   expect read_back(wanted, write_program(wanted)[1..]) fails Failure { trouble: :misread, .. }
 }
@@ -210,7 +210,7 @@ test "a program that the reader gets wrong exits with 4, and isn't saved" with s
 
 // Expects just this card for the recipe, and just the card's steps in the saved program.
 fn expect_card(text: Str, card: Str, extras: Extras = Extras {}) {
-  wanted = recipe.parse(text, extras.scale.map(percent => Percent(percent)))
+  wanted = parser.parse(text, extras.scale.map(percent => Percent(percent)))
   option = extras.scale.map(percent => " --scale {percent}%") else ""
   region_names = wanted.regions.map(region => region.name)
   ticks = wanted.regions.map(region => (Int(region.soft), Int(region.hard)))

@@ -1,3 +1,5 @@
+import ./steps { max_ticks }
+
 test "a recipe may have comments, blank lines and names of several words" {
   text = """
     # Rue Mouffetard
