@@ -1,9 +1,10 @@
 // Reads a recipe file.
 
 import unicode
+import ./digits { is_digits }
 import ./recipe { Cards, Minimum, Recipe, Region, Written }
 import ./rounding { Exact, Percent }
-import ./seconds { Seconds, is_digits }
+import ./seconds { Seconds }
 import ./steps { Filter, Ticks }
 import ./stops
 

@@ -4,6 +4,7 @@
 // them can claim never to panic. This module keeps to the calls that aren't.
 
 import big { Nat }
+import ./digits { is_digits }
 
 pub type Count = Int where it >= 0
 pub type Places = Int where 0 <= it <= 3
@@ -32,8 +33,6 @@ fn multiply_add(number: Nat, factor: Count, addend: Count = 0) -> Nat {
 
   number.to_integer().mul_int(factor).add_int(addend).magnitude
 }
-
-pub fn is_digits(word: Str) -> Bool { not word.is_empty() and word.bytes.all(c => c.is_digit()) }
 
 // Reads a word such as `3s` or `14.2s`.
 pub fn read(word: Str) -> Seconds? {

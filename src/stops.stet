@@ -1,7 +1,7 @@
 // Reads an exposure that's written in stops, such as `+1`, `-0.25` or `+4/3`.
 
+import ./digits { is_digits }
 import ./rounding { Stops }
-import ./seconds { is_digits }
 
 pub fn is_signed(word: Str) -> Bool { word.starts_with("+") or word.starts_with("-") }
 
