@@ -1,6 +1,7 @@
 // The sheet that tells the printer what to do at each step, and what light each region gets.
 
 import unicode
+import ./digits { is_digits }
 import ./recipe { Recipe }
 import ./rules { is_performable, total_light }
 import ./seconds
@@ -101,6 +102,14 @@ fn step_table(recipe: Recipe, steps: [Step]) -> Text {
   unicode.format_table(rows, List.filled(number_columns, unicode.Align.right))
 }
 
+// What was written is left off the card if it would all just repeat the ticks.
+fn shows_written(recipe: Recipe) -> Bool {
+  recipe.scale is not none
+    or recipe.regions.any(
+      region => not is_digits(region.written.soft) or not is_digits(region.written.hard)
+    )
+}
+
 // What was written through each filter goes just before the ticks that it came to.
 fn add_written(edit row: List<Text>, soft: Str, hard: Str) {
   row.insert(3, hard)
@@ -111,12 +120,16 @@ fn totals_table(recipe: Recipe, steps: [Step]) -> Text {
   var rows: List<List<Text>> = [
     ["Region", "Soft wanted", "Soft given", "Hard wanted", "Hard given"],
   ]
-  if not recipe.written.is_empty() { add_written(edit rows[0], "Soft written", "Hard written") }
+  has_written = shows_written(recipe)
+  if has_written { add_written(edit rows[0], "Soft written", "Hard written") }
   for at, region in recipe.regions {
     soft = total_light(steps, at, :soft)
     hard = total_light(steps, at, :hard)
     var row: List<Text> = [region.name, "{region.soft}", "{soft}", "{region.hard}", "{hard}"]
-    if recipe.written.get(at) is some(written) { add_written(edit row, written.soft, written.hard) }
+    if has_written {
+      add_written(edit row, region.written.soft, region.written.hard)
+    }
+
     rows.push(row)
   }
 

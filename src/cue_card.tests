@@ -1,15 +1,12 @@
+import ./parser
 import ./printer { Extras, act_out, as_noted }
-import ./recipe { Region }
+import ./samples { region_of }
 import ./steps { Filter, Hands, Ticks }
 
 const street = Recipe {
   minimum: 10,
   pause: 30,
-  regions: [
-    Region { name: "wall", soft: 120, hard: 0 },
-    Region { name: "fenêtre", soft: 90, hard: 15 },
-    Region { name: "face", soft: 100, hard: 0 },
-  ],
+  regions: [region_of("wall", 120, 0), region_of("fenêtre", 90, 15), region_of("face", 100, 0)],
 }
 
 fn after_pause(filter: Filter, action: Action, hands: Hands, ticks: Ticks) -> List<Step> {
@@ -50,6 +47,16 @@ test "the light that's given is added up from the steps, and not copied from the
     face             100           0            0          77
 
     """)
+}
+
+test "what was written is shown just if an exposure is in seconds or stops, or there's a scale" {
+  start = "tick 1s\nminimum 1s\npause 1s\nbackground a soft 007 hard 7\nregion b "
+  expect not render(parser.parse(start + "soft 7 hard 7"), []).contains("written")
+  expect render(parser.parse(start + "soft 7 hard 7", 100), []).contains("written")
+
+  other = each("07.0s", "+0.00", "-2/6")
+  exposures = each("soft {other} hard 1", "soft 1 hard {other}")
+  expect render(parser.parse(start + exposures), []).contains("written")
 }
 
 // Every way to hold two tools for the street's regions, with either filter.

@@ -53,7 +53,6 @@ type Partial {
   pause: Ticks? = none,
   cards: Cards? = none,
   regions: List<Region> = [],
-  written: List<Written> = [],
   background: Size? = none,
   name_keys: Set<Text> = Set(),
 }
@@ -163,7 +162,7 @@ fn has_exposure(name: Str) -> Bool {
   false
 }
 
-fn Context.parse_region(self, words: [Str]) -> (Region, Written) {
+fn Context.parse_region(self, words: [Str]) -> Region {
   (name_words, written) = split_region(words)
   name = name_words.join(" ")
 
@@ -173,15 +172,14 @@ fn Context.parse_region(self, words: [Str]) -> (Region, Written) {
   if visible_part(name).is_empty() { fail Problem.bad_region }
   soft = @parse_exposure(written.soft, :soft)
   hard = @parse_exposure(written.hard, :hard)
-  (Region { name, soft, hard }, written)
+  Region { name, soft, hard, written }
 }
 
 fn Partial.add_region(edit self, words: [Str], context: Context) {
-  (region, written) = context.parse_region(words)
+  region = context.parse_region(words)
   key = unicode.name_key(visible_part(region.name))
   if not @name_keys.add(key) { fail Problem.repeated_name }
   @regions.push(region)
-  @written.push(written)
 }
 
 fn Partial.add_line(edit self, line: Line, context: Context) {
@@ -262,7 +260,6 @@ pub fn parse(text: Str, scale: Percent? = none) -> Recipe {
   minimum = partial.minimum else fail Mistake { problem: :missing_minimum }
   pause = partial.pause else fail Mistake { problem: :missing_pause }
   if partial.regions.is_empty() { fail Mistake { problem: :missing_region } }
-  is_in_ticks = partial.written.all(written => is_digits(written.soft) and is_digits(written.hard))
   Recipe {
     minimum,
     pause,
@@ -271,6 +268,5 @@ pub fn parse(text: Str, scale: Percent? = none) -> Recipe {
     background: partial.background,
     tick: partial.tick,
     scale,
-    written: if is_in_ticks and scale is none { [] } else { partial.written },
   }
 }

@@ -1,3 +1,4 @@
+import ./samples { region_of }
 import ./steps { max_ticks }
 
 test "a recipe may have comments, blank lines and names of several words" {
@@ -13,8 +14,11 @@ test "a recipe may have comments, blank lines and names of several words" {
     minimum: 10,
     pause: 30,
     regions: [
-      Region { name: "ciel d'été", soft: 180, hard: 0 },
-      Region { name: "soft light", soft: 7, hard: max_ticks },
+      region_of("ciel d'été", 180, 0),
+      Region {
+        ..region_of("soft light", 7, max_ticks),
+        written: Written { soft: "007", hard: "4294967295" },
+      },
     ],
   }
 }
@@ -33,7 +37,7 @@ test "a recipe that's written out reads back the same" (
   var text = "minimum {minimum}\npause {pause}\n", regions = List<Region>()
   for index, (soft, hard) in [first] + rest {
     text.add("region part {index} soft {soft} hard {hard}\n")
-    regions.push(Region { name: "part {index}", soft, hard })
+    regions.push(region_of("part {index}", soft, hard))
   }
 
   expect parse(text) == Recipe { minimum, pause, regions }
@@ -56,7 +60,7 @@ test "the background is the region that says so, wherever it and the settings st
     if filler == :comment { text.add("# background old soft 1 hard 1  # too flat\n") }
     keyword = if at == position { "background" } else { "region" }
     text.add("{keyword} part {at} soft {soft} hard {hard}\n")
-    regions.push(Region { name: "part {at}", soft, hard })
+    regions.push(region_of("part {at}", soft, hard))
   }
 
   expect parse(text) == Recipe { minimum: 7, pause: 0, regions, background: position }
@@ -123,7 +127,7 @@ test "nothing that's left out is guessed" {
 test "one region may be the background" {
   text = "minimum 1\npause 1\nregion a soft 1 hard 2\nbackground b soft 3 hard 4"
   expect parse(text).background == 1
-  expect parse(text).regions[1] == Region { name: "b", soft: 3, hard: 4 }
+  expect parse(text).regions[1] == region_of("b", 3, 4)
   expect parse(text + "\nbackground c soft 1 hard 1") fails Mistake { problem: :repeated, line: 5 }
   expect problem_with("background été soft 1 hard 1") == :repeated_name
 }
@@ -154,7 +158,7 @@ test "every line is read and counted, however each one ends" (
     text.add("region part {at} soft {soft} hard {hard}")
     if has_comment { text.add(" # déjà vu…") }
     text.add(ending.chars)
-    regions.push(Region { name: "part {at}", soft, hard })
+    regions.push(region_of("part {at}", soft, hard))
   }
 
   expect parse(text) == Recipe { minimum: 10, pause: 30, regions }
@@ -464,13 +468,11 @@ test "a name can't have a filter just before stops" {
   }
 }
 
-test "exposures are kept just as they were typed, if any is in seconds or stops" {
+test "exposures are kept just as they were typed" {
   start = "tick 1s\nminimum 1s\npause 1s\nbackground a soft 007 hard 7\nregion b "
-  expect parse(start + "soft 7 hard 7").written.is_empty()
-
-  other = each("07.0s", "+0.00", "-2/6")
+  other = each("7", "07.0s", "+0.00", "-2/6")
   (soft, hard) = each((other, "1"), ("1", other))
-  expect parse(start + "soft {soft} hard {hard}").written
+  expect parse(start + "soft {soft} hard {hard}").regions.map(region => region.written)
     == [Written { soft: "007", hard: "7" }, Written { soft, hard }]
 }
 

@@ -1,17 +1,13 @@
 import glue
 import ./old_timer { OldTimer }
-import ./recipe { Region }
+import ./samples { region_of }
 import ./steps { Action, Program }
 import ./writer
 
 const street = Recipe {
   minimum: 10,
   pause: 30,
-  regions: [
-    Region { name: "wall", soft: 120, hard: 0 },
-    Region { name: "face", soft: 100, hard: 0 },
-    Region { name: "sky", soft: 120, hard: 60 },
-  ],
+  regions: [region_of("wall", 120, 0), region_of("face", 100, 0), region_of("sky", 120, 60)],
 }
 
 fn lit(filter: Filter, action: Action, hands: Hands, ticks: Ticks) -> Step {
