@@ -6,8 +6,9 @@ import io
 import system
 import ./cue_card
 import ./layout { holds_program }
+import ./mistake { Mistake }
 import ./old_timer { OldTimer }
-import ./parser { Mistake }
+import ./parser
 import ./planner { TooBrief, Unprintable }
 import ./recipe { Recipe }
 import ./rounding { Percent }

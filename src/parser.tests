@@ -1,3 +1,5 @@
+import ./mistake { Problem }
+import ./recipe { Written }
 import ./samples { region_of }
 import ./steps { max_ticks }
 
