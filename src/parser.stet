@@ -1,9 +1,9 @@
 // Reads a recipe file.
 
-import unicode
 import ./digits { is_digits }
 import ./lines { Line, read_lines }
 import ./mistake { Mistake }
+import ./names
 import ./recipe { Cards, Minimum, Recipe, Region }
 import ./rounding { Exact, Percent }
 import ./seconds { Seconds }
@@ -93,46 +93,13 @@ fn Context.parse_exposure(self, line: Line, word: Str, filter: Filter) -> Ticks 
   rounding.nearest_tick(@exact_exposure(line, word, filter)) else fail @excess_in(line, word)
 }
 
-// Unicode doesn't call the blank Braille cell or an object's placeholder ignorable, but both can
-// look blank.
-fn is_invisible(c: Char) -> Bool {
-  unicode.is_default_ignorable(c) or c is '\u{2800}' | '\u{fffc}'
-}
-
-// The name as it would look on the card, without characters such as a zero-width space.
-fn visible_part(name: Str) -> Text {
-  visible = unicode.split_where(name, is_invisible).join("")
-  unicode.words(visible).join(" ")
-}
-
-// Whether a name seems to hold an exposure, even a miswritten one such as `Soft 1,5s`.
-fn has_exposure(name: Str) -> Bool {
-  lower = visible_part(name).lower_ascii()
-  words = unicode.words(lower)
-  for at in 1..words.size {
-    if words[at - 1] is "soft" | "hard" and words[at].bytes.any(c => c.is_digit()) { return true }
-  }
-
-  false
-}
-
-fn Context.parse_region(self, line: Line) -> Region {
-  (name, written) = line.split_region()
-
-  // The name is all the rest, so it would hide an exposure that's left over, or a whole region.
-  if has_exposure(name) { fail line.mistake(:extra_exposure) }
-  if name.chars.any(c => c.is_unsafe_to_print()) { fail line.mistake(:unsafe_name) }
-  if visible_part(name).is_empty() { fail line.mistake(:bad_region) }
-  soft = @parse_exposure(line, written.soft, :soft)
-  hard = @parse_exposure(line, written.hard, :hard)
-  Region { name, soft, hard, written }
-}
-
 fn Partial.add_region(edit self, line: Line, context: Context) {
-  region = context.parse_region(line)
-  key = unicode.name_key(visible_part(region.name))
-  if not @name_keys.add(key) { fail line.mistake(:repeated_name) }
-  @regions.push(region)
+  (name, written) = line.split_region()
+  if names.find_problem(name) is some(problem) { fail line.mistake(problem) }
+  soft = context.parse_exposure(line, written.soft, :soft)
+  hard = context.parse_exposure(line, written.hard, :hard)
+  if not @name_keys.add(names.key(name)) { fail line.mistake(:repeated_name) }
+  @regions.push(Region { name, soft, hard, written })
 }
 
 fn Partial.add_line(edit self, line: Line, context: Context) {

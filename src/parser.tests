@@ -3,6 +3,21 @@ import ./recipe { Written }
 import ./samples { region_of }
 import ./steps { max_ticks }
 
+// Adds a line to a good recipe, and returns what's wrong with it.
+pub fn problem_with(line: Str) -> Problem? {
+  _ = parse("minimum 10\npause 30\nregion été soft 10 hard 10\n{line}") catch mistake {
+    expect mistake.line == 4
+    return mistake.problem
+  }
+
+  none
+}
+
+pub fn mistake_in(text: Str, scale: Percent? = none) -> Mistake? {
+  _ = parse(text, scale) catch mistake { return mistake }
+  none
+}
+
 test "a recipe may have comments, blank lines and names of several words" {
   text = """
     # Rue Mouffetard
@@ -68,16 +83,6 @@ test "the background is the region that says so, wherever it and the settings st
   expect parse(text) == Recipe { minimum: 7, pause: 0, regions, background: position }
 }
 
-// Adds a line to a good recipe, and returns what's wrong with it.
-fn problem_with(line: Str) -> Problem? {
-  _ = parse("minimum 10\npause 30\nregion été soft 10 hard 10\n{line}") catch mistake {
-    expect mistake.line == 4
-    return mistake.problem
-  }
-
-  none
-}
-
 test "a mistake is reported with its line" {
   expect problem_with("region hiver soft 10 hard 10") is none
   expect problem_with("sky 10 10") == :unknown_line
@@ -96,12 +101,6 @@ test "a pause of 0, or a background that comes first, can't be set again either"
     problem: :repeated,
     line: 2,
   }
-}
-
-test "names that would look the same on the card, or scramble it, are refused" {
-  expect problem_with("region e\u{301}te\u{301} soft 1 hard 1") == :repeated_name
-  expect problem_with("region a{each("\u{7f}", "\u{9b}", "\u{202e}")} soft 1 hard 1")
-    == :unsafe_name
 }
 
 test "a region needs a name and both exposures, in order" {
@@ -167,138 +166,6 @@ test "every line is read and counted, however each one ends" (
   expect parse(text + "sky") fails Mistake { problem: :unknown_line, line: drawn.size + 3 }
 }
 
-test "two regions on one line aren't taken for one with a long name" {
-  expect problem_with("region face soft 100 hard 40 region sky soft 180 hard 40") == :extra_exposure
-}
-
-// What may be left between two lines that were joined by accident.
-table Joint | chars: Str {
-  nothing   | ""
-  space     | " "
-  tab       | "\t"
-  comma     | ", "
-}
-
-test "lines that have run together are a mistake, so that no number is passed over" (
-  first: (Ticks, Ticks),
-  second: (Ticks, Ticks),
-  joint: Joint,
-) {
-  lines = [
-    "minimum 10",
-    "pause 30",
-    "background wall soft {first.0} hard {first.1}",
-    "region sky soft {second.0} hard {second.1}",
-    "region soft light 2 soft {second.1} hard {first.0}",
-  ]
-  for line in lines {
-    for next in lines {
-      expect parse("{line}{joint.chars}{next}") fails Mistake { line: 1, .. }
-    }
-  }
-}
-
-// What may stand on either side of a digit, in a word that's well written or not.
-const marks: List<Text> = ["", "7", "s", ",5s", ".", "+", "-", "/", "°", "O", "é", "٣", "\u{200b}"]
-
-type Capitals = [Bool; 4]
-type Digit = Int where 0 <= it <= 9
-
-// A filter's name in any mix of capitals, and a word that may have a digit in it.
-data Pair { filter: Filter, capitals: Capitals, before: u8, digit: Digit?, after: u8 }
-
-fn Pair.words(self) -> Text {
-  var text = ""
-  for at, letter in @filter.name.bytes {
-    text.push_char(Char(if @capitals[at] { letter.upper_ascii() } else { letter }))
-  }
-
-  middle = @digit.map(digit => "{digit}") else "x"
-  "{text} {marks[@before % marks.size]}{middle}{marks[@after % marks.size]}"
-}
-
-test "a name is refused just when it has a filter before a digit, however they're written" (
-  pairs: List<Pair>,
-  joint: Joint,
-) {
-  name = "sky {pairs.map(pair => pair.words()).join(" ")}{joint.chars}region face"
-  has_digit = pairs.any(pair => pair.words().bytes.any(c => c is '0'..='9'))
-  expect problem_with("{each("region", "background")} {name} soft 10 hard 20")
-    == if has_digit { Problem.extra_exposure } else { none }
-}
-
-test "an invisible character doesn't hide an exposure in a name" {
-  name = each("so\u{ad}ft 180", "soft\u{200b} 180", "soft \u{200b} 180")
-  expect problem_with("region sky {name} soft 10 hard 20") == :extra_exposure
-}
-
-test "a region that gives a filter's ticks twice is a mistake" (ticks: Ticks, filter: Filter) {
-  extra = "{filter.name} {ticks}"
-  line = each(
-    "region {extra} sky soft 1 hard 2",
-    "region sky {extra} soft 1 hard 2",
-    "region sky soft 1 {extra} hard 2",
-    "region sky soft 1 hard 2 {extra}",
-  )
-  expect problem_with(line) is not none
-}
-
-test "a name may have a filter's name in it, or a number" {
-  name = each("soft", "2 hard", "hard edge 2", "shadow region", "soft shadow", "window 2")
-  expect problem_with("region {name} soft 1 hard 2") is none
-  expect problem_with("region hard 90° corner soft 1 hard 2") == :extra_exposure
-}
-
-test "a zero-width space isn't a name, and doesn't make a new one" {
-  expect problem_with("region été\u{200b} soft 1 hard 1") == :repeated_name
-  expect problem_with("region \u{200b} soft 1 hard 1") == :bad_region
-}
-
-test "no invisible character makes a name, or tells two apart, wherever it stands" {
-  for code in 0..=0x10ffff {
-    unseen = Char.of(u32(code)) else continue
-    if not unicode.is_default_ignorable(unseen) { continue }
-    for name in ["{unseen}été", "é{unseen}té", "été {unseen}", "{unseen}", "{unseen} {unseen}"] {
-      expect problem_with("region {name} soft 1 hard 1") is not none
-    }
-  }
-}
-
-// These are written out, so that they don't depend on the code's idea of what's invisible.
-table Unseen         | chars: Str {
-  nothing            | ""
-  zero_width_space   | "\u{200b}"
-  soft_hyphen        | "\u{ad}"
-  hangul_filler      | "\u{3164}"
-  blank_braille_cell | "\u{2800}"
-  object_placeholder | "\u{fffc}"
-}
-
-test "a name is judged by what can be seen of it, whatever is mixed in" (
-  first: Unseen,
-  rest: List<Unseen>,
-) {
-  (seen, problem) = each(
-    (" ", Problem.bad_region),
-    ("E\u{301}té", Problem.repeated_name),
-    ("a soft 1", Problem.extra_exposure),
-  )
-  var name: Text = first.chars
-  for at, letter in seen.char_list() {
-    name.push_char(letter)
-    if rest.get(at) is some(unseen) { name.add(unseen.chars) }
-  }
-
-  expect problem_with("region {name} soft 1 hard 1") == problem
-  expect problem_with("region {name}\u{2801} soft 1 hard 1")
-    == if problem == :extra_exposure { problem } else { none }
-}
-
-test "a name keeps the invisible characters that its script or its emoji needs" {
-  name = each("نیم\u{200c}رخ", "sun ☀\u{fe0f}", "\u{2801}\u{2800}\u{2803}")
-  expect parse("minimum 1\npause 1\nregion {name} soft 1 hard 1").regions[0].name == name
-}
-
 fn ticks_of(recipe: Recipe) -> List<(Ticks, Ticks)> {
   recipe.regions.map(region => (region.soft, region.hard))
 }
@@ -337,11 +204,6 @@ test "the tick line comes once, with one length in seconds above 0" {
   expect parse("tick 1s\ntick 1s") fails Mistake { problem: :repeated, line: 2 }
 }
 
-fn mistake_in(text: Str, scale: Percent? = none) -> Mistake? {
-  _ = parse(text, scale) catch mistake { return mistake }
-  none
-}
-
 test "a mistake in seconds names the line that has them" {
   (amount, problem) = each(
     ("1.25s", Problem.part_of_a_tick),
@@ -363,13 +225,6 @@ test "a bad tick line is blamed for itself, in its turn" {
   expect parse("minimum 1s\ntick 0s\nsky") fails Mistake { problem: :zero_tick, line: 2 }
   expect parse("minimum 1s\nsky\ntick 0s") fails Mistake { problem: :unknown_line, line: 2 }
   expect parse("pause 1.5s\nsky\ntick 1s") fails Mistake { problem: :part_of_a_tick, line: 1 }
-}
-
-test "a name can't have a filter just before seconds" {
-  filter = each("soft", "hard")
-  expect problem_with("region a {filter} {each("8s", "14.2s", "2nds")} soft 1 hard 2")
-    == :extra_exposure
-  expect problem_with("region 1950s {filter} {each("s", "edges")} soft 1 hard 2") is none
 }
 
 test "stops count from the background through the same filter, wherever its line is" {
@@ -457,17 +312,6 @@ test "stops that no background could make right are still their own line's mista
   (amount, problem) = each(("+1s", Problem.bad_stops), ("+11", Problem.extreme_stops))
   expect mistake_in("region a soft {amount} hard 1\nbackground b soft 5000000000 hard 1")
     == Mistake { problem, line: 1 }
-}
-
-test "a name can't have a filter just before stops" {
-  filter = each("soft", "hard")
-  for amount in ["+1", "-0.25", "+4/3", "+11", "1/2"] {
-    expect problem_with("region a {filter} {amount} soft 1 hard 2") == :extra_exposure
-  }
-
-  for word in ["-", "-focus", "+ edge"] {
-    expect problem_with("region +1 {filter} {word} soft 1 hard 2") is none
-  }
 }
 
 test "exposures are kept just as they were typed" {
