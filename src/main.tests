@@ -27,10 +27,41 @@ fn refusal(exit_code: u8, message: Str) -> CommandResult {
   CommandResult { exit_code, stderr: "darkroom: {message}\n" }
 }
 
+fn saved_program(path: Str) -> Program {
+  OldTimer.read(read_file_bytes(path) else panic("the program was saved"))
+}
+
+// Expects just this card for the recipe, and just the card's steps in the saved program.
+fn expect_card(text: Str, card: Str, extras: Extras = Extras {}) {
+  wanted = parser.parse(text, extras.scale.map(percent => Percent(percent)))
+  option = extras.scale.map(percent => " --scale {percent}%") else ""
+  region_names = wanted.regions.map(region => region.name)
+  ticks = wanted.regions.map(region => (Int(region.soft), Int(region.hard)))
+  with_tool(() => {
+    write_file("print.txt", text)
+    expect run_command("print.txt --out print.timer{option}") == CommandResult { stdout: card }
+    saved = saved_program("print.timer")
+    expect as_noted(saved.steps, extras.has_large_card)
+      == act_out(card, region_names, ticks, wanted.background, extras).steps
+  })
+}
+
+// Expects the recipe to be refused with just these messages, and the old program to be left alone.
+fn expect_refused(text: [u8], exit_code: u8, messages: [Text]) {
+  stderr = messages.map(message => "darkroom: {message}\n").join("")
+  with_tool(() => {
+    write_file("x", text)
+    expect run_command("x --out out") == CommandResult { exit_code, stderr }
+    expect read_file("out") == "the last program"
+  })
+}
+
+fn expect_mistake(text: [u8], message: Str) { expect_refused(text, 2, [message]) }
+
 test "the program is saved, and the card is of what the old reader finds in it" with scenarios {
   with_tool(() => {
     outcome = run_command("street --out out")
-    saved = OldTimer.read(read_file_bytes("out") else panic("the program was saved"))
+    saved = saved_program("out")
     expect saved.region_count == 3
     expect outcome == CommandResult { stdout: cue_card.render(parser.parse(street), saved.steps) }
     expect outcome.stdout.ends_with("""
@@ -75,7 +106,7 @@ test "acting out the printed card performs the saved program, and prints the rec
     outcome = run_command("x --out out")
     expect outcome.exit_code == 0 and outcome.stderr == ""
 
-    saved = OldTimer.read(read_file_bytes("out") else panic("the program was saved"))
+    saved = saved_program("out")
     extras = Extras { has_large_card }
     done = act_out(outcome.stdout, names[..wanted.size], wanted, Size(background % 8), extras)
     expect done.steps == as_noted(saved.steps, has_large_card)
@@ -90,19 +121,10 @@ test "acting out the printed card performs the saved program, and prints the rec
 }
 
 test "a recipe that can't be arranged exits with 1, and changes nothing" with scenarios {
-  with_tool(() => {
-    write_file("x", "minimum 10\npause 30\nregion eyes soft 1 hard 9")
-    expect run_command("x -o out") == CommandResult {
-      exit_code: 1,
-      stderr: """
-        darkroom: can't be arranged: eyes wants 1 tick through the soft filter, but no step may be shorter than 10
-        darkroom: can't be arranged: eyes wants 9 ticks through the hard filter, but no step may be shorter than 10
-
-        """,
-    }
-
-    expect read_file("out") == "the last program"
-  })
+  expect_refused("minimum 10\npause 30\nregion eyes soft 1 hard 9", 1, [
+    "can't be arranged: eyes wants 1 tick through the soft filter, but no step may be shorter than 10",
+    "can't be arranged: eyes wants 9 ticks through the hard filter, but no step may be shorter than 10",
+  ])
 }
 
 test "every exposure that's too brief is reported, and no other" (drawn: Distances) with scenarios {
@@ -120,31 +142,24 @@ test "every exposure that's too brief is reported, and no other" (drawn: Distanc
     text.add("\n")
   }
 
-  lines = causes.map(
-    cause => "darkroom: can't be arranged: {cause} filter, but no step may be shorter than 10\n"
-  )
-  with_tool(() => {
-    write_file("x", text)
-    expect run_command("x -o out") == CommandResult { exit_code: 1, stderr: lines.join("") }
-    expect read_file("out") == "the last program"
-  })
+  messages =
+    causes.map(cause => "can't be arranged: {cause} filter, but no step may be shorter than 10")
+  expect_refused(text, 1, messages)
 }
 
-test "a recipe that can't be read or has a mistake exits with 2" with scenarios {
+test "a recipe that can't be read exits with 2, and changes nothing" with scenarios {
   with_tool(() => {
     expect run_command("x -o out") == refusal(2, "\"x\": no such file or folder")
-
-    write_file("x", concat([street, "\nregion ", [0xe9], " soft 10 hard 10"]))  // é in Latin-1
-    expect run_command("x -o out") == refusal(2, "\"x\": it isn't UTF-8 text")
-
-    write_file("x", "pause 30\nminimum 0")
-    expect run_command("x -o out") == refusal(2, "line 2: the minimum has to be at least 1 tick")
-
-    write_file("x", "pause 30\nminimum 1")
-    expect run_command("x -o out")
-      == refusal(2, "there's no line such as `region sky soft 180 hard 40`")
     expect read_file("out") == "the last program"
   })
+
+  latin_1 = concat([street, "\nregion ", [0xe9], " soft 10 hard 10"])
+  expect_mistake(latin_1, "\"x\": it isn't UTF-8 text")
+}
+
+test "a mistake is reported with its line, unless it's something that's left out" with scenarios {
+  expect_mistake("pause 30\nminimum 0", "line 2: the minimum has to be at least 1 tick")
+  expect_mistake("pause 30\nminimum 1", "there's no line such as `region sky soft 180 hard 40`")
 }
 
 test "the recipe is never overwritten" with scenarios {
@@ -192,10 +207,7 @@ BrokenReader is OldTimer {
 
 fn expect_misread(finds: Program?, why: Str) {
   with OldTimer = BrokenReader { finds } {
-    scenarios.run(main, autostart: false, files: [("street", street), ("out", "the last")], () => {
-      expect run_command("street -o out") == refusal(4, "nothing was saved, since {why}")
-      expect read_file("out") == "the last"
-    })
+    expect_refused(street, 4, ["nothing was saved, since {why}"])
   }
 }
 
@@ -206,21 +218,6 @@ test "a program that the reader refuses exits with 4, and isn't saved" with scen
 test "a program that the reader gets wrong exits with 4, and isn't saved" with scenarios {
   unlit = Program { region_count: 3, steps: [] }
   expect_misread(unlit, "the old reader's steps don't fit the recipe")
-}
-
-// Expects just this card for the recipe, and just the card's steps in the saved program.
-fn expect_card(text: Str, card: Str, extras: Extras = Extras {}) {
-  wanted = parser.parse(text, extras.scale.map(percent => Percent(percent)))
-  option = extras.scale.map(percent => " --scale {percent}%") else ""
-  region_names = wanted.regions.map(region => region.name)
-  ticks = wanted.regions.map(region => (Int(region.soft), Int(region.hard)))
-  with_tool(() => {
-    write_file("print.txt", text)
-    expect run_command("print.txt --out print.timer{option}") == CommandResult { stdout: card }
-    saved = OldTimer.read(read_file_bytes("print.timer") else panic("the program was saved"))
-    expect as_noted(saved.steps, extras.has_large_card)
-      == act_out(card, region_names, ticks, wanted.background, extras).steps
-  })
 }
 
 test "a region is shaded for longer than it needs, to spare the background" with scenarios {
@@ -507,35 +504,24 @@ test "with a tick line the card has seconds, and its warning is still under the 
 }
 
 test "stops that come to less than the minimum are refused, and not lengthened" with scenarios {
-  with_tool(() => {
-    write_file(
-      "x",
-      "minimum 10\npause 30\nbackground street soft 120 hard 12\nregion lamp soft +0 hard -5\n",
-    )
-    expect run_command("x --out out") == refusal(
-      1,
+  expect_refused(
+    "minimum 10\npause 30\nbackground street soft 120 hard 12\nregion lamp soft +0 hard -5\n",
+    1,
+    [
       "can't be arranged: lamp wants 1 tick through the hard filter, but no step may be shorter than 10",
-    )
-    expect read_file("out") == "the last program"
-  })
+    ],
+  )
 }
 
 test "a mistake in seconds or stops exits with 2, and changes nothing" with scenarios {
-  with_tool(() => {
-    write_file("x", "tick 0.1s\nminimum 1s\npause 3s\nbackground street soft 12s hard 1.25s\n")
-    expect run_command("x --out out")
-      == refusal(2, "line 4: seconds have to be a whole number of ticks")
-
-    write_file(
-      "x",
-      "minimum 10\npause 30\nregion sky soft +1 hard +1/2\nbackground street soft 120 hard 0\n",
-    )
-    expect run_command("x --out out") == refusal(
-      2,
-      "line 3: the background has no light through this filter, so stops would give none",
-    )
-    expect read_file("out") == "the last program"
-  })
+  expect_mistake(
+    "tick 0.1s\nminimum 1s\npause 3s\nbackground street soft 12s hard 1.25s\n",
+    "line 4: seconds have to be a whole number of ticks",
+  )
+  expect_mistake(
+    "minimum 10\npause 30\nregion sky soft +1 hard +1/2\nbackground street soft 120 hard 0\n",
+    "line 3: the background has no light through this filter, so stops would give none",
+  )
 }
 
 test "the totals show the seconds and stops that were written" with scenarios {
@@ -894,29 +880,18 @@ test "the warning counts a card in both hands once" with scenarios {
 }
 
 test "a mistake in the cards line exits with 2, and changes nothing" with scenarios {
-  with_tool(() => {
-    write_file("x", "minimum 10\npause 30\ncards 3\nbackground street soft 120 hard 40\n")
-    expect run_command("x --out out") == refusal(2, "line 3: expected `cards 1` or `cards 2`")
-
-    write_file("x", "cards 1\nminimum 10\npause 30\nbackground street soft 120 hard 40\ncards 1\n")
-    expect run_command("x --out out") == refusal(2, "line 5: an earlier line has already set this")
-
-    write_file("x", "card 1")
-    expect run_command("x --out out") == refusal(
-      2,
-      "line 1: a line has to begin with tick, minimum, pause, cards, region or background",
-    )
-    expect read_file("out") == "the last program"
-  })
-}
-
-// Expects the recipe to be refused for this mistake, and the old program to be left alone.
-fn expect_mistake(text: Str, message: Str) {
-  with_tool(() => {
-    write_file("x", text)
-    expect run_command("x --out out") == refusal(2, message)
-    expect read_file("out") == "the last program"
-  })
+  expect_mistake(
+    "minimum 10\npause 30\ncards 3\nbackground street soft 120 hard 40\n",
+    "line 3: expected `cards 1` or `cards 2`",
+  )
+  expect_mistake(
+    "cards 1\nminimum 10\npause 30\nbackground street soft 120 hard 40\ncards 1\n",
+    "line 5: an earlier line has already set this",
+  )
+  expect_mistake(
+    "card 1",
+    "line 1: a line has to begin with tick, minimum, pause, cards, region or background",
+  )
 }
 
 test "two lines that have run together are refused, even if the first is miswritten"
