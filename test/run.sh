@@ -57,6 +57,16 @@ expect_text err 'the same place'
 # Both may be thrown away, just to see whether a recipe can be arranged.
 expect_exit 0 sh -c '"$PROGRAM" recipe --out /dev/null > /dev/null'
 
+# A pipe can't be replaced as a file can.
+mkfifo pipe
+expect_exit 3 "$PROGRAM" recipe --out pipe
+expect_text err "couldn't save the program"
+
+# Standard error isn't replaced either, so the program comes after what its file had.
+echo earlier > log
+expect_exit 0 sh -c '"$PROGRAM" recipe --out /dev/stderr 2>> log'
+{ echo earlier; cat before; } | cmp - log
+
 # This --out can't even be looked at, like one in a folder that's closed to this user.
 ln -s loop loop
 expect_exit 3 "$PROGRAM" recipe --out loop

@@ -165,3 +165,30 @@ test "a recipe in ticks may be scaled too, and a half goes up" with scenarios {
     Extras { scale: 70, written: [("45", "0"), ("85", "15")] },
   )
 }
+
+test "an exposure may be written as more than a step holds, if the scale brings it down"
+    with scenarios {
+  expect_card(
+    """
+      minimum 10
+      pause 30
+      background street soft 5000000000 hard 0
+      region face soft -2 hard +0
+      """,
+    """
+      Cue card: 4 steps, 2,500,000,060 ticks in all, scaled to 50%
+
+      Step       Ticks  Action  Filter       Left hand            Right hand
+         1          30  pause   put in soft  get paddle for face
+         2  1875000000  base    soft         shade face
+         3          30  pause                put down
+         4   625000000  base    soft
+
+      Region  Soft written  Soft wanted  Soft given  Hard written  Hard wanted  Hard given
+      street    5000000000   2500000000  2500000000             0            0           0
+      face              -2    625000000   625000000            +0            0           0
+
+      """,
+    Extras { scale: 50, written: [("5000000000", "0"), ("-2", "+0")] },
+  )
+}

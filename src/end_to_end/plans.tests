@@ -3,6 +3,75 @@ import server/scenarios
 import ../main { expect_card }
 import ../printer { Extras }
 
+// ---- Plain prints
+
+test "a recipe may come from an editor that adds a byte-order mark and CR LF" with scenarios {
+  expect_card(
+    "\u{feff}# Quai de Bourbon\r\nminimum 10\r\npause 3  # quick hands\r\n\r\n"
+      + "background quay soft 90 hard 0\r\nregion ciel d'été soft 140 hard 0\r\n",
+    """
+      Cue card: 4 steps, 160 ticks in all
+
+      Step  Ticks  Action    Filter       Left hand                Right hand
+         1     10  pause     put in soft
+         2     90  base      soft
+         3     10  pause                  get card for ciel d'été
+         4     50  addition  soft         add to ciel d'été
+
+      Region      Soft wanted  Soft given  Hard wanted  Hard given
+      quay                 90          90            0           0
+      ciel d'été          140         140            0           0
+
+      """,
+  )
+}
+
+test "a region that's within a minimum step of the base is shaded and added to" with scenarios {
+  expect_card(
+    """
+      minimum 10
+      pause 30
+      background street soft 120 hard 0
+      region face soft 125 hard 0
+      """,
+    """
+      Cue card: 6 steps, 225 ticks in all
+
+      Step  Ticks  Action    Filter       Left hand            Right hand
+         1     30  pause     put in soft  get paddle for face
+         2     10  base      soft         shade face
+         3     30  pause                  put down
+         4    110  base      soft
+         5     30  pause                  get card for face
+         6     15  addition  soft         add to face
+
+      Region  Soft wanted  Soft given  Hard wanted  Hard given
+      street          120         120            0           0
+      face            125         125            0           0
+
+      """,
+  )
+}
+
+test "a print that needs no light has a card with no steps" with scenarios {
+  expect_card(
+    """
+      minimum 10
+      pause 30
+      region border soft 0 hard 0
+      """,
+    """
+      Cue card: 0 steps, 0 ticks in all
+
+      Step  Ticks  Action  Filter  Left hand  Right hand
+
+      Region  Soft wanted  Soft given  Hard wanted  Hard given
+      border            0           0            0           0
+
+      """,
+  )
+}
+
 // ---- Sparing the background
 
 test "a region is shaded for longer than it needs, to spare the background" with scenarios {

@@ -91,6 +91,14 @@ test "a background that's too long is blamed, and not the stops before it" with 
   )
 }
 
+test "stops that no background could make right are blamed, even before one that's too long"
+    with scenarios {
+  expect_mistake(
+    "minimum 10\npause 30\nregion face soft +11 hard +0\nbackground street soft 5000000000 hard 40\n",
+    "line 3: stops are at most 10 either way, and a denominator is from 1 to 100",
+  )
+}
+
 test "two lines that have run together are refused, even if the first is miswritten"
     with scenarios {
   (start, line) = each(
