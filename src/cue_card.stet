@@ -1,11 +1,49 @@
 // The sheet that tells the printer what to do at each step, and what light each region gets.
 
-import unicode
+import unicode { Align }
 import ./digits { is_digits }
-import ./recipe { Recipe }
+import ./recipe { Recipe, Region }
 import ./rules { is_performable, total_light }
 import ./seconds
 import ./steps { Action, Exposure, Step }
+
+// The columns of the card's two tables, from left to right.
+table StepColumn | heading: Str | align: Align {
+  number         | "Step"       | :right
+  ticks          | "Ticks"      | :right
+  seconds        | "Seconds"    | :right
+  action         | "Action"     | :left
+  filter         | "Filter"     | :left
+  left_hand      | "Left hand"  | :left
+  right_hand     | "Right hand" | :left
+}
+
+table TotalColumn | heading: Str   | align: Align {
+  region          | "Region"       | :left
+  soft_written    | "Soft written" | :right
+  soft_wanted     | "Soft wanted"  | :right
+  soft_given      | "Soft given"   | :right
+  hard_written    | "Hard written" | :right
+  hard_wanted     | "Hard wanted"  | :right
+  hard_given      | "Hard given"   | :right
+}
+
+fn StepColumn.is_shown(self, recipe: Recipe) -> Bool { self != :seconds or recipe.tick is not none }
+
+fn TotalColumn.is_shown(self, recipe: Recipe) -> Bool {
+  self is not :soft_written | :hard_written or written_says_more(recipe)
+}
+
+// Whether the exposures as they were written would do more than repeat their ticks.
+fn written_says_more(recipe: Recipe) -> Bool {
+  recipe.scale is not none
+    or recipe.regions.any(
+      region => not is_digits(region.written.soft) or not is_digits(region.written.hard)
+    )
+}
+
+// What a step tells the printer to do.
+type Cues { action: Str, filter: Text = "", left: Text = "", right: Text = "" }
 
 // A tool is either the paddle that shades a region, or the card that lets light onto it.
 type Tool { action: Action, region: Size }
@@ -43,20 +81,20 @@ fn change_cue(recipe: Recipe, held: Tool?, needed: Tool?) -> Text {
   }
 }
 
-fn exposure_cues(recipe: Recipe, exposure: Exposure) -> List<Text> {
+fn exposure_cues(recipe: Recipe, exposure: Exposure) -> Cues {
   held = held_for(recipe, exposure)
-  [
-    exposure.action.name,
-    exposure.filter.name,
-    use_cue(recipe, held.left),
-    use_cue(recipe, held.right),
-  ]
+  Cues {
+    action: exposure.action.name,
+    filter: exposure.filter.name,
+    left: use_cue(recipe, held.left),
+    right: use_cue(recipe, held.right),
+  }
 }
 
 // Says how to get from the last exposure to the next.
-fn pause_cues(recipe: Recipe, last: Exposure?, next: Exposure) -> List<Text> {
+fn pause_cues(recipe: Recipe, last: Exposure?, next: Exposure) -> Cues {
   // Nobody is told to keep both hands full while they change the filter.
-  claim result is [_, filter, left, right] and (filter == "" or left != "keep" or right != "keep")
+  claim result.filter == "" or result.left != "keep" or result.right != "keep"
 
   held = last.map(exposure => held_for(recipe, exposure)) else Held {}
   needed = held_for(recipe, next)
@@ -64,76 +102,72 @@ fn pause_cues(recipe: Recipe, last: Exposure?, next: Exposure) -> List<Text> {
 
   // A hand that's empty, or that changes its tool, can change the filter on the way.
   keeps_both = held == needed and held.left is not none and held.right is not none
-  [
-    "pause",
-    if changes_filter { "put in {next.filter.name}" } else { "" },
-    change_cue(recipe, held.left, needed.left),
-    if changes_filter and keeps_both {
+  Cues {
+    action: "pause",
+    filter: if changes_filter { "put in {next.filter.name}" } else { "" },
+    left: change_cue(recipe, held.left, needed.left),
+    right: if changes_filter and keeps_both {
       "put down, take back"
     } else {
       change_cue(recipe, held.right, needed.right)
     },
-  ]
+  }
+}
+
+fn StepColumn.cell(self, recipe: Recipe, number: Int, step: Step, cues: Cues) -> Text {
+  match self {
+    :number => "{number}"
+    :ticks => "{step.ticks()}"
+    :seconds => if recipe.tick is some(tick) { seconds.show(step.ticks(), tick) } else { "" }
+    :action => cues.action
+    :filter => cues.filter
+    :left_hand => cues.left
+    :right_hand => cues.right
+  }
 }
 
 fn step_table(recipe: Recipe, steps: [Step]) -> Text {
   proved require is_performable(recipe, steps)
   claim never panics
 
-  var rows: List<List<Text>> = [["Step", "Ticks", "Action", "Filter", "Left hand", "Right hand"]]
-  if recipe.tick is not none { rows[0].insert(2, "Seconds") }
+  columns = StepColumn.all.filter(column => column.is_shown(recipe))
+  var rows: List<List<Text>> = [columns.map(column => Text(column.heading))]
   var last: Exposure? = none
   for at, step in steps {
-    var row: List<Text> = ["{at + 1}", "{step.ticks()}"]
-    if recipe.tick is some(tick) { row.push(seconds.show(step.ticks(), tick)) }
-    if step is :expose(exposure) {
-      row += exposure_cues(recipe, exposure)
-      last = exposure
-    } else if steps.get(at + 1) is some(:expose(next)) {
-      row += pause_cues(recipe, last, next)
-    } else {
-      row.push("pause")
+    cues = match (step, steps.get(at + 1)) {
+      (:expose(exposure), _) => exposure_cues(recipe, exposure)
+      (:pause(_), some(:expose(next))) => pause_cues(recipe, last, next)
+      (:pause(_), _) => Cues { action: "pause" }
     }
 
-    rows.push(row)
+    rows.push(columns.map(column => column.cell(recipe, at + 1, step, cues)))
+    if step is :expose(exposure) { last = exposure }
   }
 
-  number_columns = if recipe.tick is none { 2 } else { 3 }
-  unicode.format_table(rows, List.filled(number_columns, unicode.Align.right))
+  unicode.format_table(rows, columns.map(column => column.align))
 }
 
-// What was written is left off the card if it would all just repeat the ticks.
-fn shows_written(recipe: Recipe) -> Bool {
-  recipe.scale is not none
-    or recipe.regions.any(
-      region => not is_digits(region.written.soft) or not is_digits(region.written.hard)
-    )
-}
-
-// What was written through each filter goes just before the ticks that it came to.
-fn add_written(edit row: List<Text>, soft: Str, hard: Str) {
-  row.insert(3, hard)
-  row.insert(1, soft)
+// `at` is the region's position in the recipe.
+fn TotalColumn.cell(self, at: Size, region: Region, steps: [Step]) -> Text {
+  match self {
+    :region => region.name
+    :soft_written => region.written.soft
+    :soft_wanted => "{region.soft}"
+    :soft_given => "{total_light(steps, at, :soft)}"
+    :hard_written => region.written.hard
+    :hard_wanted => "{region.hard}"
+    :hard_given => "{total_light(steps, at, :hard)}"
+  }
 }
 
 fn totals_table(recipe: Recipe, steps: [Step]) -> Text {
-  var rows: List<List<Text>> = [
-    ["Region", "Soft wanted", "Soft given", "Hard wanted", "Hard given"],
-  ]
-  has_written = shows_written(recipe)
-  if has_written { add_written(edit rows[0], "Soft written", "Hard written") }
+  columns = TotalColumn.all.filter(column => column.is_shown(recipe))
+  var rows: List<List<Text>> = [columns.map(column => Text(column.heading))]
   for at, region in recipe.regions {
-    soft = total_light(steps, at, :soft)
-    hard = total_light(steps, at, :hard)
-    var row: List<Text> = [region.name, "{region.soft}", "{soft}", "{region.hard}", "{hard}"]
-    if has_written {
-      add_written(edit row, region.written.soft, region.written.hard)
-    }
-
-    rows.push(row)
+    rows.push(columns.map(column => column.cell(at, region, steps)))
   }
 
-  unicode.format_table(rows, [:left, :right, :right, :right, :right, :right, :right])
+  unicode.format_table(rows, columns.map(column => column.align))
 }
 
 spec fn has_tool_on(step: Step, region: Int) -> Bool {
