@@ -128,14 +128,22 @@ fn read_back(wanted: Recipe, bytes: [u8]) -> List<Step> {
 
 fn null_device() -> Path { "/dev/null" }
 
-fn is_device_other_than_null(path: Path) -> Bool {
-  io.stat(path)?.kind is some(:char_device | :block_device)
-    and not io.is_same_file(path, null_device())
+// What --out leads to, through any links.
+type Destination =
+  | file         // This is anything but a device, and may not exist yet.
+  | null_device  // This keeps nothing that could be spoiled, so the card may go there too.
+  | other_device
+
+fn destination_of(out: Path) -> Destination {
+  is_device = io.stat(out)?.kind is some(:char_device | :block_device)
+  if not is_device { return :file }
+  if io.is_same_file(out, null_device()) { :null_device } else { :other_device }
 }
 
-// The program can't go to a device, to the recipe's file, or to the same place as the card.
-fn refuse_if_unfit(recipe_path: Path, out: Path) {
-  if is_device_other_than_null(out) {
+// Refuses an --out where saving could spoil the program, the recipe or the card.
+fn refuse_unsafe_destination(recipe_path: Path, out: Path) {
+  destination = destination_of(out)
+  if destination == :other_device {
     fail failure(:bad_input, "--out is a device, which could alter the program")
   }
 
@@ -143,8 +151,7 @@ fn refuse_if_unfit(recipe_path: Path, out: Path) {
     fail failure(:bad_input, "the program would overwrite the recipe")
   }
 
-  // The only device that gets this far is /dev/null, which keeps nothing that could be spoiled.
-  if io.stat(out)?.kind != :char_device and io.is_same_file(out, "/dev/stdout") {
+  if destination != :null_device and io.is_same_file(out, "/dev/stdout") {
     fail failure(:bad_input, "the program and its cue card would go to the same place")
   }
 }
@@ -193,7 +200,7 @@ fn run(recipe_path: Path, out: Path, scale: Percent?) {
   }
 
   wanted = read_recipe(recipe_path, scale)
-  refuse_if_unfit(recipe_path, out) catch io.Error(e) { fail unsaved(e) }
+  refuse_unsafe_destination(recipe_path, out) catch io.Error(e) { fail unsaved(e) }
   bytes = write_program(wanted)
   card = cue_card.render(wanted, read_back(wanted, bytes))
   io.save(out, bytes) catch e { fail unsaved(e) }
@@ -224,7 +231,7 @@ fn main() -> u8 {
   claim if run called {
     (result == 2)
       == (read_recipe failed _
-        or is_device_other_than_null returned true
+        or destination_of returned :other_device
         or last io.is_same_file returned true)
   }
 
