@@ -147,16 +147,15 @@ fn step_table(recipe: Recipe, steps: [Step]) -> Text {
   unicode.format_table(rows, columns.map(column => column.align))
 }
 
-// `at` is the region's position in the recipe.
-fn TotalColumn.cell(self, at: Size, region: Region, steps: [Step]) -> Text {
+fn TotalColumn.cell(self, region: Region, soft_given: Int, hard_given: Int) -> Text {
   match self {
     :region => region.name
     :soft_written => region.written.soft
     :soft_wanted => "{region.soft}"
-    :soft_given => "{total_light(steps, at, :soft)}"
+    :soft_given => "{soft_given}"
     :hard_written => region.written.hard
     :hard_wanted => "{region.hard}"
-    :hard_given => "{total_light(steps, at, :hard)}"
+    :hard_given => "{hard_given}"
   }
 }
 
@@ -164,7 +163,9 @@ fn totals_table(recipe: Recipe, steps: [Step]) -> Text {
   columns = TotalColumn.all.filter(column => column.is_shown(recipe))
   var rows: List<List<Text>> = [columns.map(column => Text(column.heading))]
   for at, region in recipe.regions {
-    rows.push(columns.map(column => column.cell(at, region, steps)))
+    soft_given = total_light(steps, at, :soft)
+    hard_given = total_light(steps, at, :hard)
+    rows.push(columns.map(column => column.cell(region, soft_given, hard_given)))
   }
 
   unicode.format_table(rows, columns.map(column => column.align))

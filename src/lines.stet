@@ -9,11 +9,11 @@ pub data Line { number: Int, keyword: Str, words: List<Str> }
 
 pub fn Line.mistake(self, problem: Problem) -> Mistake { Mistake { problem, line: @number } }
 
-// Splits a `region` or `background` line into its name and its exposures.
-pub fn Line.split_region(self) -> (Text, Written) {
+// Splits a `region` or `background` line into its name's words and its exposures.
+pub fn Line.split_region(self) -> ([Str], Written) {
   if @words.size < 5 { fail @mistake(:bad_region) }
   ["soft", soft, "hard", hard] = @words.last_items(4) else fail @mistake(:bad_region)
-  (@words[..@words.size - 4].join(" "), Written { soft, hard })
+  (@words[..@words.size - 4], Written { soft, hard })
 }
 
 // An editor may start a new line at any of these, though `Str.lines` doesn't. If one were missed, a

@@ -16,8 +16,8 @@ fn visible_part(name: Str) -> Text {
 }
 
 // Whether a name seems to hold an exposure, even a miswritten one such as `Soft 1,5s`.
-fn has_exposure(name: Str) -> Bool {
-  lower = visible_part(name).lower_ascii()
+fn has_exposure(visible: Str) -> Bool {
+  lower = visible.lower_ascii()
   words = unicode.words(lower)
   for at in 1..words.size {
     if words[at - 1] is "soft" | "hard" and words[at].bytes.any(c => c.is_digit()) { return true }
@@ -27,11 +27,13 @@ fn has_exposure(name: Str) -> Bool {
 }
 
 pub fn find_problem(name: Str) -> Problem? {
+  visible = visible_part(name)
+
   // A name is all the rest of its line, so it would hide an exposure that's left over, or a whole
   // region.
-  if has_exposure(name) { return :extra_exposure }
+  if has_exposure(visible) { return :extra_exposure }
   if name.chars.any(c => c.is_unsafe_to_print()) { return :unsafe_name }
-  if visible_part(name).is_empty() { return :bad_region }
+  if visible.is_empty() { return :bad_region }
   none
 }
 

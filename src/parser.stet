@@ -29,7 +29,8 @@ fn parse_cards(line: Line) -> Cards {
 }
 
 fn Partial.add_region(edit self, line: Line, context: Context) {
-  (name, written) = line.split_region()
+  (name_words, written) = line.split_region()
+  name = name_words.join(" ")
   if names.find_problem(name) is some(problem) { fail line.mistake(problem) }
   soft = context.parse_exposure(line, written.soft, :soft)
   hard = context.parse_exposure(line, written.hard, :hard)
@@ -78,12 +79,15 @@ pub fn parse(text: Str, scale: Percent? = none) -> Recipe {
 
   // A line may find a mistake in a later one that it needs, so the first that's found needn't be
   // the first in the recipe.
-  var partial = Partial {}, mistakes = List<Mistake>()
+  var partial = Partial {}, earliest: Mistake? = none
   for line in lines {
-    partial.add_line(line, context) catch mistake { mistakes.push(mistake) }
+    partial.add_line(line, context) catch found {
+      if earliest is some(other) and other.rank() <= found.rank() { continue }
+      earliest = found
+    }
   }
 
-  if mistakes.min_by(mistake => mistake.rank()) is some(first) { fail first }
+  if earliest is some(mistake) { fail mistake }
   minimum = partial.minimum else fail Mistake { problem: :missing_minimum }
   pause = partial.pause else fail Mistake { problem: :missing_pause }
   if partial.regions.is_empty() { fail Mistake { problem: :missing_region } }
