@@ -24,26 +24,21 @@
 
 ## Other rules
 ### Plans
-- Of the plans tried for a filter, one with no tool on the background wins, then the shortest with
-  its pauses, then the one with the least time holding tools. With `cards 1`, only plans with one
-  card at a time are tried, and a card's time counts once.
-- A region that's within a minimum step of the base is both shaded and added to.
-- A region is only shaded for longer than it needs, and given the difference back as an addition, if
-  the quick search would put a tool on the background and the sparing search finds a way not to.
+- With `cards 1`, only plans with one card at a time are tried, and a card's time in both hands
+  counts once toward the time holding tools.
+- A region that's within a minimum step of the base is both shaded and added to. No other is shaded
+  for longer than it needs, except in a plan of the sparing search.
 - A filter may have additions and no base. One that no region wants has no steps.
 - With more than two regions that need shade, at most 10 in 1,000 prints of each kind in README.md's
   table may have a needless tool on the background.
 - A print of a hundred regions takes under a second. There's no limit on the number of regions.
 
 ### Cues
-- If both hands would keep their tools through a change of filter, the right hand's cue is "put
-  down, take back".
 - The saved step for a card in both hands names its region once, under either hand. When I'm done
   with the card, a hand that takes up nothing else reads "put down".
 
 ### Recipes
-- A recipe is UTF-8, and `#` begins a comment. A line ends at LF, CR LF or CR, or at any of Unicode's
-  other line breaks.
+- A recipe is UTF-8. A line ends at LF, CR LF or CR, or at any of Unicode's other line breaks.
 - `minimum` and `pause` are both required, once each and in any order, with at least one region.
   Regions don't overlap.
 - `cards` comes at most once. It's just `1` or `2`, so `01` is a mistake.
@@ -61,8 +56,4 @@
 - A line that needs the `tick` or `background` line isn't judged further while what it needs there
   has a mistake. That includes a background whose exposure through that filter is too long, after
   any scale. If that fits and the stops don't, the region's line is named. Stops that no background
-  could make right, such as `+1s` or `+11`, always name their own line.
-
-### Saving
-- The program replaces any file at `--out`. That can't be the recipe, or the file or pipe that the
-  card goes to.
+  could make right, such as `+1s` or `+11`, still name their own line.
