@@ -259,8 +259,6 @@ pub fn plans(goal: Goal) -> List<List<Exposure>> {
       invariant every draft in unfinished { search.is_begun_by(draft) }
 
       for draft in take search.next_drafts(shorter) {
-        invariant every longer in unfinished { search.is_begun_by(longer) }
-
         if draft.owed[background] == 0 {
           found.push(search.finish(draft))
         } else {
